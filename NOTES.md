@@ -1,0 +1,15 @@
+# Notes
+
+## Open questions about the spec
+- **What ends a line?** The spec doesn't say. Here LF and CR LF both do, and a lone CR is part of the line. A protocol that needs exactly CR LF can ask for that as a delimiter.
+- **What if the input ends inside a section?** The spec doesn't say. Here the bytes that were held back are released, and the caller is told that the input ended, never that the section did.
+- **What does the writer write?** The spec only has it pick a boundary. Here it can also join the parts, with the boundary after each one, the last included. MIME's headers and dashes are left to the caller.
+
+## Rules that must always hold
+1. No byte is lost, repeated or reordered: the pieces and delimiters that I get add up to exactly what I fed in.
+2. How the input was chunked never changes where a section ends, or which delimiter ends it.
+3. The earliest delimiter wins, and the longest wins a tie.
+4. A counted body has exactly the bytes that I asked for, whatever they are.
+5. I get body bytes as soon as they're certain. Only a tail that might begin a delimiter is held back.
+6. A chosen boundary never matches early, whether inside a part or across the end of one.
+7. No input, however it's chunked, makes the reader search the same bytes over and over.
