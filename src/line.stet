@@ -1,0 +1,23 @@
+// Finds the end of a line, which is LF or CR LF.
+
+import ./stop { Stop }
+
+// The first `checked` unread bytes have no LF, so a long line in small chunks is searched only
+// once.
+pub type LineSearch { checked: Size }
+
+pub fn LineSearch.new() -> LineSearch { LineSearch { checked: 0 } }
+
+// `is_final` says that no more bytes will follow `unread`.
+pub fn LineSearch.find(edit self, unread: [u8], is_final: Bool) -> Stop {
+  @checked += unread[@checked..].find_or_end('\n')
+  follows_return = @checked > 0 and unread[@checked - 1] == '\r'
+  body = if follows_return { @checked - 1 } else { @checked }
+  if @checked < unread.size { return Stop { body, delimiter: @checked + 1 - body } }
+
+  // A last CR is held back for as long as an LF might follow it.
+  Stop { body: if is_final { unread.size } else { body } }
+}
+
+// Moves on, as the first `size` unread bytes are released.
+pub fn LineSearch.release(edit self, size: Size) { @checked = max(@checked - size, 0) }
