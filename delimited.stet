@@ -2,7 +2,9 @@
 
 pub module
 
+import ./src/count { Countdown }
 import ./src/line { LineSearch }
+import ./src/search { Search }
 
 // The reader does no input or output. Give it chunks with `push`, and take out what's ready with
 // `next_piece`.
@@ -11,7 +13,7 @@ pub type Reader {
   buffer: List<u8>,
   start: Size,
   pub readonly is_finished: Bool,
-  search: LineSearch,
+  search: Search,
 } where start <= buffer.size
 
 // What `next_piece` returns.
@@ -21,8 +23,9 @@ pub type Piece =
   | needs_input      // Call `push` or `finish`.
   | input_ended      // Every byte has been released, and the current section never ended.
 
+// A new reader expects lines.
 pub fn Reader.new() -> Reader {
-  Reader { buffer: [], start: 0, is_finished: false, search: LineSearch.new() }
+  Reader { buffer: [], start: 0, is_finished: false, search: :line(LineSearch()) }
 }
 
 // Adds the next chunk of the input. An empty chunk doesn't mean that the input has ended.
@@ -44,16 +47,25 @@ pub fn Reader.finish(edit self) { @is_finished = true }
 // The bytes that have been pushed but not yet released, for handing the stream over to other code.
 pub fn Reader.unread(self) -> [u8] { @buffer[@start..] }
 
+// Each `expect_` call starts a section at the first unread byte, even if another is under way. Once
+// that section ends, the reader expects another like it until it's told otherwise.
+
+// Says that a line comes next, which ends at LF or CR LF.
+pub fn Reader.expect_line(edit self) { @search = :line(LineSearch()) }
+
+// Says that exactly `count` bytes come next. Their delimiter is empty.
+pub fn Reader.expect_count(edit self, count: Size) { @search = :count(Countdown(count)) }
+
 // Releases as much of the current section's body as is certain, or else its delimiter.
 pub fn Reader.next_piece(edit self) -> Piece {
   stop = @search.find(@buffer[@start..], @is_finished)
-  if stop.body > 0 { return :bytes(@release(stop.body)) }
-  if stop.delimiter is some(size) { return :end(@release(size)) }
+  if stop.body > 0 { return :bytes(@release(stop.body, ends_section: false)) }
+  if stop.delimiter is some(size) { return :end(@release(size, ends_section: true)) }
   if @is_finished { :input_ended } else { :needs_input }
 }
 
-fn Reader.release(edit self, size: Size) -> List<u8> {
-  @search.release(size)
+fn Reader.release(edit self, size: Size, ends_section: Bool) -> List<u8> {
+  @search.release(size, ends_section)
   @start += size
   copy @buffer[@start - size..@start]
 }

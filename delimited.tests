@@ -39,3 +39,35 @@ test "released bytes don't pile up" {
     expect reader.buffer.size <= 12
   }
 }
+
+test "a counted body passes through as it arrives, whatever it holds" {
+  var reader = reader_of("5\na\r")
+  expect reader.next_piece() == :bytes("5")
+  expect reader.next_piece() == :end("\n")
+  reader.expect_count(5)
+  expect reader.next_piece() == :bytes("a\r")
+  expect reader.next_piece() == :needs_input
+  reader.push("\nb\r\n")
+  expect reader.next_piece() == :bytes("\nb\r")
+  expect reader.next_piece() == :end("")
+
+  // The CR went with the body, so it's no part of this line's ending.
+  reader.expect_line()
+  expect reader.next_piece() == :end("\n")
+}
+
+test "a count of zero ends without any input" {
+  var reader = Reader()
+  reader.expect_count(0)
+  expect reader.next_piece() == :end("")
+}
+
+test "a count repeats, and a body that's cut short never ends" {
+  var reader = reader_of("abc")
+  reader.finish()
+  reader.expect_count(2)
+  expect reader.next_piece() == :bytes("ab")
+  expect reader.next_piece() == :end("")
+  expect reader.next_piece() == :bytes("c")
+  expect reader.next_piece() == :input_ended
+}
