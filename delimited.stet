@@ -2,12 +2,13 @@
 
 pub module
 
+import system
 import ./src/count { Countdown }
 import ./src/line { LineSearch }
 import ./src/search { Search }
 
 // The reader does no input or output. Give it chunks with `push`, and take out what's ready with
-// `next_piece`.
+// `next_piece` or `next_whole`.
 pub type Reader {
   // The bytes before `start` have been released, and are kept until a `push` reuses their room.
   buffer: List<u8>,
@@ -22,6 +23,20 @@ pub type Piece =
   | end(List<u8>)    // The section is complete, and this is its delimiter.
   | needs_input      // Call `push` or `finish`.
   | input_ended      // Every byte has been released, and the current section never ended.
+
+// What `next_whole` returns.
+pub type Whole =
+  | section(List<u8>, List<u8>)  // A complete section's body, and its delimiter.
+  | cut_off(List<u8>)  // The input ended inside this body, as in a last line with no LF.
+  | needs_input  // Call `push` or `finish`.
+  | input_ended  // Every byte has been released, and the current section never ended.
+
+// A body has more than `max_size` bytes. None of them were released.
+pub data TooLong { max_size: Size }
+
+TooLong is Shown {
+  fn text(self) -> Text { "a section is longer than its max_size of {@max_size} bytes" }
+}
 
 // A new reader expects lines.
 pub fn Reader.new() -> Reader {
@@ -62,6 +77,23 @@ pub fn Reader.next_piece(edit self) -> Piece {
   if stop.body > 0 { return :bytes(@release(stop.body, ends_section: false)) }
   if stop.delimiter is some(size) { return :end(@release(size, ends_section: true)) }
   if @is_finished { :input_ended } else { :needs_input }
+}
+
+// Waits for the current section to end, and then releases all that's left of it at once.
+//
+// It fails as soon as the body is known to have more than `max_size` bytes, not counting its
+// delimiter. The section can then still be read, or skipped, with `next_piece`.
+pub fn Reader.next_whole(edit self, max_size: Size = system.default_decode_limit) -> Whole
+    fails TooLong {
+  stop = @search.find(@buffer[@start..], @is_finished)
+  if stop.body > max_size { fail TooLong { max_size } }
+  if stop.delimiter is some(size) {
+    body = @release(stop.body, ends_section: false)
+    return :section(body, @release(size, ends_section: true))
+  }
+
+  if not @is_finished { return :needs_input }
+  if stop.body > 0 { :cut_off(@release(stop.body, ends_section: false)) } else { :input_ended }
 }
 
 fn Reader.release(edit self, size: Size, ends_section: Bool) -> List<u8> {

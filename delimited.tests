@@ -71,3 +71,43 @@ test "a count repeats, and a body that's cut short never ends" {
   expect reader.next_piece() == :bytes("c")
   expect reader.next_piece() == :input_ended
 }
+
+test "a whole line waits for its ending, and a last line without one is marked" {
+  var reader = reader_of("GET")
+  expect reader.next_whole() == :needs_input
+  reader.push(" /\r\n\nrest\r")
+  expect reader.next_whole() == :section("GET /", "\r\n")
+  expect reader.next_whole() == :section("", "\n")
+  expect reader.next_whole() == :needs_input
+  reader.finish()
+  expect reader.next_whole() == :cut_off("rest\r")
+  expect reader.next_whole() == :input_ended
+}
+
+test "a counted body can be read whole" {
+  var reader = reader_of("ab")
+  reader.expect_count(3)
+  expect reader.next_whole() == :needs_input
+  reader.push("cd")
+  expect reader.next_whole() == :section("abc", "")
+  reader.finish()
+  expect reader.next_whole() == :cut_off("d")
+}
+
+test "max_size doesn't count the delimiter, or a tail that might begin one" {
+  var reader = reader_of("abc\r")
+  expect reader.next_whole(max_size: 3) == :needs_input
+  reader.push("\n")
+  expect reader.next_whole(max_size: 3) == :section("abc", "\r\n")
+}
+
+test "a line that's too long is refused before it ends, and can be skipped" {
+  var reader = reader_of("abcd")
+  expect reader.next_whole(max_size: 3) fails TooLong { max_size: 3 }
+  expect reader.next_piece() == :bytes("abcd")
+  reader.push("\nok\n")
+  expect reader.next_piece() == :end("\n")
+  expect reader.next_whole(max_size: 3) == :section("ok", "\n")
+}
+
+expect "{TooLong { max_size: 3 }}" == "a section is longer than its max_size of 3 bytes"
