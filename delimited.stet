@@ -4,8 +4,13 @@ pub module
 
 import system
 import ./src/count { Countdown }
+import ./src/delimiters { DelimiterSearch }
 import ./src/line { LineSearch }
 import ./src/search { Search }
+
+// Build one with `Delimiters(["--next", "--last"])`, which fails if a delimiter is empty.
+pub type Delimiters = delimiters.Delimiters
+pub type EmptyDelimiter = delimiters.EmptyDelimiter
 
 // The reader does no input or output. Give it chunks with `push`, and take out what's ready with
 // `next_piece` or `next_whole`.
@@ -70,6 +75,12 @@ pub fn Reader.expect_line(edit self) { @search = :line(LineSearch()) }
 
 // Says that exactly `count` bytes come next. Their delimiter is empty.
 pub fn Reader.expect_count(edit self, count: Size) { @search = :count(Countdown(count)) }
+
+// Says that everything up to one of `any_of` comes next. The earliest delimiter wins, and the
+// longest wins a tie, so a match waits for as long as an earlier or a longer one is still possible.
+pub fn Reader.expect_until(edit self, any_of: Delimiters) {
+  @search = :until(DelimiterSearch(any_of))
+}
 
 // Releases as much of the current section's body as is certain, or else its delimiter.
 pub fn Reader.next_piece(edit self) -> Piece {

@@ -111,3 +111,63 @@ test "a line that's too long is refused before it ends, and can be skipped" {
 }
 
 expect "{TooLong { max_size: 3 }}" == "a section is longer than its max_size of 3 bytes"
+
+fn reader_until(any_of: [[u8]], input: [u8]) -> Reader {
+  var reader = reader_of(input)
+  reader.expect_until(Delimiters(any_of))
+  reader
+}
+
+test "only a tail that might begin a delimiter is held back" {
+  var reader = reader_until(["--end"], "a--b---e")
+  expect reader.next_piece() == :bytes("a--b-")
+  expect reader.next_piece() == :needs_input
+  reader.push("x")
+  expect reader.next_piece() == :bytes("--ex")
+  reader.push("--end")
+  expect reader.next_piece() == :end("--end")
+}
+
+test "the earliest delimiter wins, even if a later one is complete first" {
+  var reader = reader_until(["bc", "abcd"], "xabc")
+  expect reader.next_whole() == :needs_input
+  reader.push("dabce")
+  expect reader.next_whole() == :section("x", "abcd")
+  expect reader.next_whole() == :section("a", "bc")
+}
+
+test "the longest delimiter wins a tie, in whichever order they're given" {
+  var reader = reader_until(each(["--b", "--b--"], ["--b--", "--b"]), "1--b-")
+  expect reader.next_whole() == :needs_input
+  reader.push("-2--b-")
+  expect reader.next_whole() == :section("1", "--b--")
+  expect reader.next_whole() == :needs_input
+
+  // Now the longer one can't come.
+  reader.finish()
+  expect reader.next_whole() == :section("2", "--b")
+  expect reader.next_whole() == :cut_off("-")
+}
+
+test "a tail that was held back belongs to whatever is expected next" {
+  var reader = reader_until(["ab\nc"], "ab\n")
+  expect reader.next_piece() == :needs_input
+  reader.expect_line()
+  expect reader.next_whole() == :section("ab", "\n")
+}
+
+test "with no delimiters, everything passes through" {
+  var reader = reader_until([], "a\n")
+  expect reader.next_piece() == :bytes("a\n")
+  reader.finish()
+  expect reader.next_piece() == :input_ended
+}
+
+test "a tie is settled the same way on either side of a horizon" {
+  body = "-".repeat(each(0..530))
+  var reader = reader_until(["-x", "-x123456789", "1"], body + "-x123456789...")
+  expect reader.next_whole() == :section(body.bytes, "-x123456789")
+}
+
+expect Delimiters(["a", ""]) fails EmptyDelimiter { index: 1 }
+expect "{EmptyDelimiter { index: 1 }}" == "delimiter 1 is empty"

@@ -1,0 +1,75 @@
+// Finds the earliest of several delimiters, and the longest of those that start there.
+
+import ./pattern { Candidate, Pattern }
+import ./stop { Stop }
+
+// How far the first round of a search looks.
+const first_horizon = 256
+
+// A set of delimiters that's ready to search for. Copies share their tables, so build it once, and
+// use it for any number of sections and readers.
+pub type Delimiters { longest_first: Frozen<List<Pattern>> }
+
+// The delimiter at `index` is empty. It would match everywhere, and the reader would never move on.
+pub data EmptyDelimiter { index: Size }
+
+EmptyDelimiter is Shown {
+  fn text(self) -> Text { "delimiter {@index} is empty" }
+}
+
+// The delimiters' order doesn't matter, and nor do repeats. With none at all, a section runs to the
+// end of the input.
+pub fn Delimiters.new(delimiters: [[u8]]) -> Delimiters fails EmptyDelimiter {
+  if delimiters.find_where(bytes => bytes.is_empty()) is some(index) {
+    fail EmptyDelimiter { index }
+  }
+
+  var patterns = delimiters.map(bytes => Pattern(bytes))
+  patterns.sort_by(pattern => -pattern.bytes.size)
+  Delimiters { longest_first: Frozen.of(patterns) }
+}
+
+// Each pattern has a candidate, which lasts from one call, and one section, to the next.
+pub type DelimiterSearch { patterns: Frozen<List<Pattern>>, candidates: List<Candidate> }
+
+pub fn DelimiterSearch.new(delimiters: Delimiters) -> DelimiterSearch {
+  patterns = delimiters.longest_first
+  DelimiterSearch { patterns, candidates: List.filled(patterns.size, Candidate {}) }
+}
+
+// `is_final` says that no more bytes will follow `unread`.
+pub fn DelimiterSearch.find(edit self, unread: [u8], is_final: Bool) -> Stop {
+  // The horizon doubles in each round. If a rare delimiter were sought to the end of a large chunk
+  // at once, that work would be thrown away each time that the caller switched to another section.
+  var horizon = min(first_horizon, unread.size)
+  loop {
+    stop = @find_before(horizon, unread, is_final)
+    if stop.body < horizon or stop.body == unread.size { return stop }
+    horizon = min(2 * stop.body, unread.size)
+  }
+}
+
+// The result is only final if its body is short of the horizon, or is all of `unread`.
+fn DelimiterSearch.find_before(edit self, horizon: Size, unread: [u8], is_final: Bool) -> Stop {
+  var stop = Stop { body: unread.size }
+  for index, pattern in @patterns.value {
+    candidate = pattern.advance(@candidates[index], unread, is_final, min(horizon, stop.body))
+    @candidates[index] = candidate
+
+    // Later patterns are no longer than this one, so they have to start earlier to beat it, even
+    // while it's only a partial match.
+    if candidate.at < stop.body {
+      is_whole = candidate.matched == pattern.bytes.size
+      stop = Stop { body: candidate.at, delimiter: if is_whole { candidate.matched } else { none } }
+    }
+  }
+
+  stop
+}
+
+// Moves on, as the first `size` unread bytes are released.
+pub fn DelimiterSearch.release(edit self, size: Size) {
+  for index, pattern in @patterns.value {
+    @candidates[index] = pattern.release(@candidates[index], size)
+  }
+}
