@@ -2,6 +2,8 @@
 
 pub module
 
+part writer
+
 import system
 import ./src/count { Countdown }
 import ./src/delimiters { DelimiterSearch }

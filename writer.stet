@@ -1,0 +1,55 @@
+// Picks a boundary for some parts, and joins them with it.
+
+part of delimited
+
+// A boundary is this word and then some digits. Its first letter never comes again, so it can't
+// overlap itself. That's what keeps the end of a part and the start of the boundary after it from
+// adding up to an early match.
+const stem = "Boundary"
+
+// `bytes` is each part followed by `boundary`, the last one included.
+pub data Joined { boundary: Text, bytes: List<u8> }
+
+// Returns a short word of ASCII letters and digits that's in none of the parts. Written after any
+// of them, it's first found exactly where it was written. The same parts get the same boundary, so
+// it's no secret, and is only safe for the parts that it was chosen for.
+pub fn choose_boundary(parts: [[u8]]) -> Text {
+  var boundary: Text = stem
+  while parts.any(part => part.contains(boundary)) {
+    boundary.push(rarest_next_digit(parts, boundary))
+  }
+
+  boundary
+}
+
+// Adding this digit leaves at most a tenth of the occurrences of `prefix`, so even parts that were
+// made to defeat the search get a short boundary in a few passes.
+fn rarest_next_digit(parts: [[u8]], prefix: [u8]) -> Ascii {
+  var counts = [0; 10]
+  for part in parts {
+    var rest = part
+    while rest.find_bytes(prefix) is some(at) {
+      rest = rest[at + prefix.size..]
+      if rest.first() is some(next) and next.is_digit() { counts[next - '0'] += 1 }
+    }
+  }
+
+  var rarest: u8 = 0
+  for digit in u8(1)..10 {
+    if counts[digit] < counts[rarest] { rarest = digit }
+  }
+
+  '0' + rarest
+}
+
+// Chooses a boundary, and writes it after each part. Reading up to that boundary gives them back.
+pub fn join(parts: [[u8]]) -> Joined {
+  boundary = choose_boundary(parts)
+  var bytes = List<u8>()
+  for part in parts {
+    bytes.extend(part)
+    bytes.extend(boundary)
+  }
+
+  Joined { boundary, bytes }
+}
