@@ -1,0 +1,177 @@
+// Runs large and hostile inputs through the built package, checks what comes out, and prints the
+// speeds. A search that went over the same bytes again would take hours on the hostile ones.
+
+import delimited { Delimiters, Reader, join }
+import random
+
+const kilobyte = 1024
+const megabyte = 1024 * kilobyte
+
+// What came out of a reader.
+data Totals { sections: Int = 0, body_bytes: Int = 0 }
+
+data Mismatch { name: Text, expected: Totals, found: Totals }
+
+fn check<E>(name: Str, input_size: Int, expected: Totals, run: fn() -> Totals fails E) {
+  start = Clock.monotonic()
+  found = run()
+  seconds = (Clock.monotonic() - start).float_seconds()
+  if found != expected { fail Mismatch { name, expected, found } }
+  Console.print(
+    "{name.pad_end(52)} {(F64(input_size) / 1e6 / seconds).to_fixed(0).pad_start(6)} MB/s"
+  )
+}
+
+fn take_pieces(edit reader: Reader, edit totals: Totals) {
+  loop {
+    match reader.next_piece() {
+      :bytes(bytes) => totals.body_bytes += bytes.size
+      :end(_) => totals.sections += 1
+      :needs_input | :input_ended => return
+    }
+  }
+}
+
+fn take_wholes(edit reader: Reader, edit totals: Totals) {
+  loop {
+    match reader.next_whole() {
+      :section(body, _) => {
+        totals.body_bytes += body.size
+        totals.sections += 1
+      }
+      :cut_off(body) => totals.body_bytes += body.size
+      :needs_input | :input_ended => return
+    }
+  }
+}
+
+// Pushes `times` copies of a chunk, and takes out what's ready after each.
+fn pump<E>(
+  take first: Reader,
+  chunk: [u8],
+  times: Int,
+  drain: fn(edit Reader, edit Totals) fails E,
+) -> Totals {
+  var reader = first, totals = Totals {}
+  for _ in 0..times {
+    reader.push(chunk)
+    drain(edit reader, edit totals)
+  }
+
+  reader.finish()
+  drain(edit reader, edit totals)
+  totals
+}
+
+fn reader_until(any_of: Delimiters) -> Reader {
+  var reader = Reader()
+  reader.expect_until(any_of)
+  reader
+}
+
+fn check_ordinary_inputs() {
+  lines = ("x".repeat(38) + "\r\n").repeat(1600)
+  check(
+    "whole lines of 40 bytes",
+    2000 * lines.size,
+    Totals { sections: 2000 * 1600, body_bytes: 2000 * 1600 * 38 },
+    () => pump(Reader(), lines, 2000, take_wholes),
+  )
+
+  var rng = random.new(1)
+  noise = rng.bytes(64 * kilobyte)
+  mime = Delimiters(["\r\n--Boundary\r\n", "\r\n--Boundary--"])
+  size = 80_000 * noise.size
+  check(
+    "a binary part of 5 GB, with two delimiters",
+    size,
+    Totals { body_bytes: size },
+    () => pump(reader_until(mime), noise, 80_000, take_pieces),
+  )
+  check(
+    "a text part of 5 GB, with two delimiters",
+    80_000 * lines.size,
+    Totals { body_bytes: 80_000 * lines.size },
+    () => pump(reader_until(mime), lines, 80_000, take_pieces),
+  )
+
+  var counted = Reader()
+  counted.expect_count(size)
+  check(
+    "a counted body of 5 GB",
+    size,
+    Totals { sections: 1, body_bytes: size },
+    () => pump(counted, noise, 80_000, take_pieces),
+  )
+}
+
+fn check_hostile_inputs() {
+  size = 4 * megabyte
+  run = "a".repeat(megabyte)
+  near_miss = Delimiters([run + "b"])
+  check(
+    "one line, a byte at a time",
+    size,
+    Totals { body_bytes: size },
+    () => pump(Reader(), "a", size, take_wholes),
+  )
+  check(
+    "a 1 MB delimiter that never quite matches",
+    16 * size,
+    Totals { body_bytes: 16 * size },
+    () => pump(reader_until(near_miss), run, 64, take_pieces),
+  )
+  check(
+    "the same, a byte at a time",
+    size,
+    Totals { body_bytes: size },
+    () => pump(reader_until(near_miss), "a", size, take_pieces),
+  )
+
+  nested = Delimiters(["a", run + "b"])
+  check(
+    "a short delimiter that waits on a 1 MB one",
+    size,
+    Totals { sections: size },
+    () => pump(reader_until(nested), run, 4, take_wholes),
+  )
+
+  // Each section starts a new search, and one of its delimiters is nowhere in the chunk.
+  rare = Delimiters([",", "never"])
+  fields = "abc,".repeat(size)
+  check(
+    "a switch after each field of one 16 MB chunk",
+    fields.size,
+    Totals { sections: size, body_bytes: 3 * size },
+    () => {
+      var reader = Reader(), totals = Totals {}
+      reader.push(fields)
+      loop {
+        reader.expect_until(rare)
+        :section(body, _) = reader.next_whole() else return totals
+        totals.body_bytes += body.size
+        totals.sections += 1
+      }
+    },
+  )
+}
+
+fn check_writer() {
+  guesses = List.filled_by(1_000_000, n => "Boundary{n.zero_pad(6)}").join("")
+  check(
+    "joining and splitting a million guessed boundaries",
+    2 * guesses.size,
+    Totals { sections: 2, body_bytes: 2 * guesses.size },
+    () => {
+      joined = join([guesses, guesses])
+      boundary = Delimiters([joined.boundary])
+      pump(reader_until(boundary), joined.bytes, 1, take_wholes)
+    },
+  )
+}
+
+fn main() {
+  check_ordinary_inputs()
+  check_hostile_inputs()
+  check_writer()
+}
