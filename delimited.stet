@@ -111,6 +111,9 @@ pub fn Reader.next_whole(edit self, max_size: Size = system.default_decode_limit
 
 fn Reader.release(edit self, size: Size, ends_section: Bool) -> List<u8> {
   @search.release(size, ends_section)
+
+  // Most chunks of a large body leave just as they came, so those aren't copied a second time.
+  if size == @buffer.size { return replace(edit @buffer, []) }
   @start += size
   copy @buffer[@start - size..@start]
 }
