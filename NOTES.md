@@ -13,3 +13,9 @@
 5. I get body bytes as soon as they're certain. Only a tail that might begin a delimiter is held back.
 6. A chosen boundary never matches early, whether inside a part or across the end of one.
 7. No input, however it's chunked, makes the reader search the same bytes over and over.
+
+## Other rules
+- An `expect_` call in the middle of a section abandons it. What was held back belongs to the new section.
+- With no delimiters at all, everything passes through until the input ends. Repeated delimiters count once.
+- `max_size` counts only the part of the body that hasn't been released, and never the delimiter. After `TooLong`, `next_piece` can still read or skip the section.
+- A count of zero ends at once, even after the input has ended, and goes on doing so until another kind of section is expected.
