@@ -47,12 +47,15 @@ TooLong is Shown {
 
 // A new reader expects lines.
 pub fn Reader.new() -> Reader {
+  claim result.unread().is_empty() and not result.is_finished
+
   Reader { buffer: [], start: 0, is_finished: false, search: :line(LineSearch()) }
 }
 
 // Adds the next chunk of the input. An empty chunk doesn't mean that the input has ended.
 pub fn Reader.push(edit self, chunk: [u8]) {
   require not @is_finished
+  claim @unread() == (old self).unread() + chunk
 
   // Waiting until half of the buffer is spent means that no more bytes are moved than released.
   if @start >= @buffer.size - @start {
@@ -64,7 +67,11 @@ pub fn Reader.push(edit self, chunk: [u8]) {
 }
 
 // Marks the end of the input, so that nothing more is held back.
-pub fn Reader.finish(edit self) { @is_finished = true }
+pub fn Reader.finish(edit self) {
+  claim @unread() == (old self).unread() and @is_finished
+
+  @is_finished = true
+}
 
 // The bytes that have been pushed but not yet released, for handing the stream over to other code.
 pub fn Reader.unread(self) -> [u8] { @buffer[@start..] }
@@ -73,19 +80,31 @@ pub fn Reader.unread(self) -> [u8] { @buffer[@start..] }
 // that section ends, the reader expects another like it until it's told otherwise.
 
 // Says that a line comes next, which ends at LF or CR LF.
-pub fn Reader.expect_line(edit self) { @search = :line(LineSearch()) }
+pub fn Reader.expect_line(edit self) {
+  claim @unread() == (old self).unread()
+
+  @search = :line(LineSearch())
+}
 
 // Says that exactly `count` bytes come next. Their delimiter is empty.
-pub fn Reader.expect_count(edit self, count: Size) { @search = :count(Countdown(count)) }
+pub fn Reader.expect_count(edit self, count: Size) {
+  claim @unread() == (old self).unread()
+
+  @search = :count(Countdown(count))
+}
 
 // Says that everything up to one of `any_of` comes next. The earliest delimiter wins, and the
 // longest wins a tie, so a match waits for as long as an earlier or a longer one is still possible.
 pub fn Reader.expect_until(edit self, any_of: Delimiters) {
+  claim @unread() == (old self).unread()
+
   @search = :until(DelimiterSearch(any_of))
 }
 
 // Releases as much of the current section's body as is certain, or else its delimiter.
 pub fn Reader.next_piece(edit self) -> Piece {
+  claim result.released() + @unread() == (old self).unread()
+
   stop = @search.find(@buffer[@start..], @is_finished)
   if stop.body > 0 { return :bytes(@release(stop.body, ends_section: false)) }
   if stop.delimiter is some(size) { return :end(@release(size, ends_section: true)) }
@@ -110,10 +129,28 @@ pub fn Reader.next_whole(edit self, max_size: Size = system.default_decode_limit
 }
 
 fn Reader.release(edit self, size: Size, ends_section: Bool) -> List<u8> {
+  claim result == (old self).unread()[..size] and @unread() == (old self).unread()[size..]
+
   @search.release(size, ends_section)
 
   // Most chunks of a large body leave just as they came, so those aren't copied a second time.
   if size == @buffer.size { return replace(edit @buffer, []) }
   @start += size
   copy @buffer[@start - size..@start]
+}
+
+// The bytes of the input that a result holds, in order.
+pub spec fn Piece.released(self) -> [u8] {
+  match self {
+    :bytes(bytes) | :end(bytes) => bytes
+    :needs_input | :input_ended => []
+  }
+}
+
+pub spec fn Whole.released(self) -> [u8] {
+  match self {
+    :section(body, delimiter) => body + delimiter
+    :cut_off(body) => body
+    :needs_input | :input_ended => []
+  }
 }
