@@ -14,8 +14,16 @@ pub data Joined { boundary: Text, bytes: List<u8> }
 // of them, it's first found exactly where it was written. The same parts get the same boundary, so
 // it's no secret, and is only safe for the parts that it was chosen for.
 pub fn choose_boundary(parts: [[u8]]) -> Text {
+  claim result.size > 0 and every byte in result.bytes { byte.is_letter() or byte.is_digit() }
+  claim every part in parts { not part.contains(result) }
+  claim every part in parts { never_matches_early(result.bytes, part) }
+
   var boundary: Text = stem
   while parts.any(part => part.contains(boundary)) {
+    invariant boundary.size > 0 and boundary[0] == 'B'
+    invariant every at in 1..boundary.size { boundary[at] != 'B' }
+    invariant every byte in boundary.bytes { byte.is_letter() or byte.is_digit() }
+
     boundary.push(rarest_next_digit(parts, boundary))
   }
 
@@ -25,6 +33,8 @@ pub fn choose_boundary(parts: [[u8]]) -> Text {
 // Adding this digit leaves at most a tenth of the occurrences of `prefix`, so even parts that were
 // made to defeat the search get a short boundary in a few passes.
 fn rarest_next_digit(parts: [[u8]], prefix: [u8]) -> Ascii {
+  claim result.is_digit()
+
   var counts = [0; 10]
   for part in parts {
     var rest = part
@@ -44,6 +54,10 @@ fn rarest_next_digit(parts: [[u8]], prefix: [u8]) -> Ascii {
 
 // Chooses a boundary, and writes it after each part. Reading up to that boundary gives them back.
 pub fn join(parts: [[u8]]) -> Joined {
+  claim result.bytes == parts.flat_map(part => part + result.boundary.bytes)
+  claim result.boundary.size > 0
+  claim every part in parts { never_matches_early(result.boundary.bytes, part) }
+
   boundary = choose_boundary(parts)
   var bytes = List<u8>()
   for part in parts {
@@ -52,4 +66,10 @@ pub fn join(parts: [[u8]]) -> Joined {
   }
 
   Joined { boundary, bytes }
+}
+
+// Once the boundary is written after the part, no match starts inside the part, even one that would
+// run across its end.
+pub spec fn never_matches_early(boundary: [u8], part: [u8]) -> Bool {
+  every at in 0..part.size { not appears_at(part + boundary, boundary, at) }
 }
