@@ -23,6 +23,7 @@ pub type Reader {
   pub readonly is_finished: Bool,
   search: Search,
 } where start <= buffer.size
+  claim @search.is_sound(@buffer[@start..], @is_finished)
 
 // What `next_piece` returns.
 pub type Piece =
@@ -129,9 +130,10 @@ pub fn Reader.next_whole(edit self, max_size: Size = system.default_decode_limit
 }
 
 fn Reader.release(edit self, size: Size, ends_section: Bool) -> List<u8> {
+  proved require size <= @unread().size
   claim result == (old self).unread()[..size] and @unread() == (old self).unread()[size..]
 
-  @search.release(size, ends_section)
+  @search.release(size, ends_section, proof_only(@unread()), proof_only(@is_finished))
 
   // Most chunks of a large body leave just as they came, so those aren't copied a second time.
   if size == @buffer.size { return replace(edit @buffer, []) }

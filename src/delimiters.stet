@@ -9,6 +9,17 @@ const first_horizon = 256
 // A set of delimiters that's ready to search for. Copies share their tables, so build it once, and
 // use it for any number of sections and readers.
 pub type Delimiters { longest_first: Frozen<List<Pattern>> }
+  claim is_longest_first(@longest_first.value)
+
+pub spec fn Delimiters.all(self) -> [List<u8>] {
+  @longest_first.value.map(pattern => pattern.bytes)
+}
+
+spec fn is_longest_first(patterns: [Pattern]) -> Bool {
+  every i in 0..patterns.size {
+    every j in 0..i { patterns[j].bytes.size >= patterns[i].bytes.size }
+  }
+}
 
 // The delimiter at `index` is empty. It would match everywhere, and the reader would never move on.
 pub data EmptyDelimiter { index: Size }
@@ -20,6 +31,19 @@ EmptyDelimiter is Shown {
 // The delimiters' order doesn't matter, and nor do repeats. With none at all, a section runs to the
 // end of the input.
 pub fn Delimiters.new(delimiters: [[u8]]) -> Delimiters fails EmptyDelimiter {
+  claim fails == delimiters.any(bytes => bytes.is_empty())
+  claim if succeeds {
+    every given in delimiters {
+      any kept in result.all() { kept == given }
+    }
+  }
+
+  claim if succeeds {
+    every kept in result.all() {
+      any given in delimiters { kept == given }
+    }
+  }
+
   if delimiters.find_where(bytes => bytes.is_empty()) is some(index) {
     fail EmptyDelimiter { index }
   }
@@ -31,6 +55,17 @@ pub fn Delimiters.new(delimiters: [[u8]]) -> Delimiters fails EmptyDelimiter {
 
 // Each pattern has a candidate, which lasts from one call, and one section, to the next.
 pub type DelimiterSearch { patterns: Frozen<List<Pattern>>, candidates: List<Candidate> }
+  claim is_longest_first(@patterns.value) and @candidates.size == @patterns.size
+
+pub spec fn DelimiterSearch.all(self) -> [List<u8>] {
+  @patterns.value.map(pattern => pattern.bytes)
+}
+
+pub spec fn DelimiterSearch.is_sound(self, unread: [u8], is_final: Bool) -> Bool {
+  every index, pattern in @patterns.value {
+    @candidates[index].is_sound(pattern.bytes, unread, is_final)
+  }
+}
 
 pub fn DelimiterSearch.new(delimiters: Delimiters) -> DelimiterSearch {
   patterns = delimiters.longest_first
@@ -39,10 +74,18 @@ pub fn DelimiterSearch.new(delimiters: Delimiters) -> DelimiterSearch {
 
 // `is_final` says that no more bytes will follow `unread`.
 pub fn DelimiterSearch.find(edit self, unread: [u8], is_final: Bool) -> Stop {
+  proved require @is_sound(unread, is_final)
+  claim @is_sound(unread, is_final) and @all() == (old self).all()
+  claim result.is_right(@all(), unread, is_final)
+
   // The horizon doubles in each round. If a rare delimiter were sought to the end of a large chunk
   // at once, that work would be thrown away each time that the caller switched to another section.
   var horizon = min(first_horizon, unread.size)
   loop {
+    invariant @is_sound(unread, is_final)
+      and @all() == (old self).all()
+      and 0 <= horizon <= unread.size
+
     stop = @find_before(horizon, unread, is_final)
     if stop.body < horizon or stop.body == unread.size { return stop }
     horizon = min(2 * stop.body, unread.size)
@@ -51,14 +94,42 @@ pub fn DelimiterSearch.find(edit self, unread: [u8], is_final: Bool) -> Stop {
 
 // The result is only final if its body is short of the horizon, or is all of `unread`.
 fn DelimiterSearch.find_before(edit self, horizon: Size, unread: [u8], is_final: Bool) -> Stop {
+  proved require @is_sound(unread, is_final) and horizon <= unread.size
+  claim @is_sound(unread, is_final) and @all() == (old self).all()
+  claim if result.body < horizon or result.body == unread.size {
+    result.is_right(@all(), unread, is_final)
+  }
+
   var stop = Stop { body: unread.size }
+  spec var best = 0
   for index, pattern in @patterns.value {
+    invariant @candidates.size == @patterns.size and stop.body <= unread.size
+    invariant every i, each in @patterns.value {
+      @candidates[i].is_sound(each.bytes, unread, is_final)
+    }
+
+    invariant every i in 0..index { @candidates[i].at >= stop.body }
+    invariant if stop.body == unread.size {
+      stop.delimiter is none
+    } else {
+      0 <= best < index
+        and @candidates[best].at == stop.body
+        and (every i in 0..best { @candidates[i].at > stop.body })
+        and match stop.delimiter {
+          some(size) => size == @candidates[best].matched and size == @patterns[best].bytes.size
+          none => @candidates[best].matched < @patterns[best].bytes.size
+            and (stop.body >= horizon
+              or (not is_final and stop.body + @candidates[best].matched == unread.size))
+        }
+    }
+
     candidate = pattern.advance(@candidates[index], unread, is_final, min(horizon, stop.body))
     @candidates[index] = candidate
 
     // Later patterns are no longer than this one, so they have to start earlier to beat it, even
     // while it's only a partial match.
     if candidate.at < stop.body {
+      spec best = index
       is_whole = candidate.matched == pattern.bytes.size
       stop = Stop { body: candidate.at, delimiter: if is_whole { candidate.matched } else { none } }
     }
@@ -68,8 +139,25 @@ fn DelimiterSearch.find_before(edit self, horizon: Size, unread: [u8], is_final:
 }
 
 // Moves on, as the first `size` unread bytes are released.
-pub fn DelimiterSearch.release(edit self, size: Size) {
+pub fn DelimiterSearch.release(
+  edit self,
+  size: Size,
+  unread: ProofOnly<List<u8>>,
+  is_final: ProofOnly<Bool>,
+) {
+  proved require @is_sound(unread, is_final) and size <= unread.size
+  claim @is_sound(unread[size..], is_final) and @all() == (old self).all()
+
   for index, pattern in @patterns.value {
-    @candidates[index] = pattern.release(@candidates[index], size)
+    invariant @candidates.size == @patterns.size
+    invariant every i in 0..index {
+      @candidates[i].is_sound(@patterns[i].bytes, unread[size..], is_final)
+    }
+
+    invariant every i in index..@patterns.size {
+      @candidates[i].is_sound(@patterns[i].bytes, unread, is_final)
+    }
+
+    @candidates[index] = pattern.release(@candidates[index], size, unread, is_final)
   }
 }

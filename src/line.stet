@@ -6,10 +6,19 @@ import ./stop { Stop }
 // once.
 pub type LineSearch { checked: Size }
 
+pub spec fn line_endings() -> [List<u8>] { [['\r', '\n'], ['\n']] }
+
+pub spec fn LineSearch.is_sound(self, unread: [u8]) -> Bool {
+  @checked <= unread.size and every at in 0..@checked { unread[at] != '\n' }
+}
+
 pub fn LineSearch.new() -> LineSearch { LineSearch { checked: 0 } }
 
 // `is_final` says that no more bytes will follow `unread`.
 pub fn LineSearch.find(edit self, unread: [u8], is_final: Bool) -> Stop {
+  proved require @is_sound(unread)
+  claim @is_sound(unread) and result.is_right(line_endings(), unread, is_final)
+
   @checked += unread[@checked..].find_or_end('\n')
   follows_return = @checked > 0 and unread[@checked - 1] == '\r'
   body = if follows_return { @checked - 1 } else { @checked }

@@ -22,11 +22,16 @@ test "a search stops at its limit, and carries on from there" {
   expect pattern.advance(paused, text, false, text.size) == Candidate { at: 7, matched: 2 }
 }
 
+fn after_release(size: Size) -> Candidate {
+  text = "...abab..".bytes
+  Pattern("ababc")
+    .release(Candidate { at: 3, matched: 4 }, size, proof_only(text), proof_only(false))
+}
+
 test "releasing the front of a match keeps the part that may begin another" {
-  pattern = Pattern("ababc")
-  expect pattern.release(Candidate { at: 3, matched: 4 }, 2) == Candidate { at: 1, matched: 4 }
-  expect pattern.release(Candidate { at: 3, matched: 4 }, 4) == Candidate { at: 1, matched: 2 }
-  expect pattern.release(Candidate { at: 3, matched: 4 }, 9) == Candidate {}
+  expect after_release(2) == Candidate { at: 1, matched: 4 }
+  expect after_release(4) == Candidate { at: 1, matched: 2 }
+  expect after_release(9) == Candidate {}
 }
 
 // With two letters, a delimiter often overlaps itself.

@@ -2,14 +2,41 @@
 
 import ./count { Countdown }
 import ./delimiters { DelimiterSearch }
-import ./line { LineSearch }
+import ./line { LineSearch, line_endings }
 import ./stop { Stop }
 
 pub type Search = line(LineSearch) | count(Countdown) | until(DelimiterSearch)
 
+// The delimiters that can end the section.
+pub spec fn Search.delimiters(self) -> [List<u8>] {
+  match self {
+    :line(_) => line_endings()
+    :count(_) => []
+    :until(search) => search.all()
+  }
+}
+
+// All that the search remembers about the unread bytes is true.
+pub spec fn Search.is_sound(self, unread: [u8], is_final: Bool) -> Bool {
+  match self {
+    :line(search) => search.is_sound(unread)
+    :count(_) => true
+    :until(search) => search.is_sound(unread, is_final)
+  }
+}
+
 // `unread` may have grown since the last call, and may only have shrunk as `release` was told.
 // `is_final` says that no more bytes will follow it.
 pub fn Search.find(edit self, unread: [u8], is_final: Bool) -> Stop {
+  proved require @is_sound(unread, is_final)
+  claim @is_sound(unread, is_final) and @delimiters() == (old self).delimiters()
+  claim (self is :count(_)) == (old self is :count(_))
+  claim if old self is :count(countdown) {
+    self == old self and result == countdown.find(unread)
+  } else {
+    result.is_right(@delimiters(), unread, is_final)
+  }
+
   match edit self {
     :line(search) => search.find(unread, is_final)
     :count(countdown) => countdown.find(unread)
@@ -19,13 +46,22 @@ pub fn Search.find(edit self, unread: [u8], is_final: Bool) -> Stop {
 
 // Moves on, as the first `size` unread bytes are released. If they end the section, the search goes
 // on to another of the same kind.
-pub fn Search.release(edit self, size: Size, ends_section: Bool) {
+pub fn Search.release(
+  edit self,
+  size: Size,
+  ends_section: Bool,
+  unread: ProofOnly<List<u8>>,
+  is_final: ProofOnly<Bool>,
+) {
+  proved require @is_sound(unread, is_final) and size <= unread.size
+  claim @is_sound(unread[size..], is_final) and @delimiters() == (old self).delimiters()
+
   match edit self {
     :line(search) => search.release(size)
     :count(countdown) => {
       countdown.release(size)
       if ends_section { countdown = Countdown(countdown.count) }
     }
-    :until(search) => search.release(size)
+    :until(search) => search.release(size, unread, is_final)
   }
 }
