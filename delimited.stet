@@ -2,12 +2,13 @@
 
 pub module
 
-part writer
+part promises, writer
 
 import system
 import ./src/count { Countdown }
 import ./src/delimiters { DelimiterSearch }
-import ./src/line { LineSearch }
+import ./src/line { LineSearch, line_endings }
+import ./src/rules { is_body, is_longest_match, is_undecided }
 import ./src/search { Search }
 
 // Build one with `Delimiters(["--next", "--last"])`, which fails if a delimiter is empty.
@@ -49,6 +50,7 @@ TooLong is Shown {
 // A new reader expects lines.
 pub fn Reader.new() -> Reader {
   claim result.unread().is_empty() and not result.is_finished
+  claim result.any_of() == line_endings() and result.countdown() is none
 
   Reader { buffer: [], start: 0, is_finished: false, search: :line(LineSearch()) }
 }
@@ -57,6 +59,7 @@ pub fn Reader.new() -> Reader {
 pub fn Reader.push(edit self, chunk: [u8]) {
   require not @is_finished
   claim @unread() == (old self).unread() + chunk
+  claim @has_settings_of(old self) and @countdown() == (old self).countdown()
 
   // Waiting until half of the buffer is spent means that no more bytes are moved than released.
   if @start >= @buffer.size - @start {
@@ -70,6 +73,7 @@ pub fn Reader.push(edit self, chunk: [u8]) {
 // Marks the end of the input, so that nothing more is held back.
 pub fn Reader.finish(edit self) {
   claim @unread() == (old self).unread() and @is_finished
+  claim @any_of() == (old self).any_of() and @countdown() == (old self).countdown()
 
   @is_finished = true
 }
@@ -82,14 +86,16 @@ pub fn Reader.unread(self) -> [u8] { @buffer[@start..] }
 
 // Says that a line comes next, which ends at LF or CR LF.
 pub fn Reader.expect_line(edit self) {
-  claim @unread() == (old self).unread()
+  claim @unread() == (old self).unread() and @is_finished == old @is_finished
+  claim @any_of() == line_endings() and @countdown() is none
 
   @search = :line(LineSearch())
 }
 
 // Says that exactly `count` bytes come next. Their delimiter is empty.
 pub fn Reader.expect_count(edit self, count: Size) {
-  claim @unread() == (old self).unread()
+  claim @unread() == (old self).unread() and @is_finished == old @is_finished
+  claim @countdown() is some(countdown) and countdown.count == count and countdown.left == count
 
   @search = :count(Countdown(count))
 }
@@ -97,14 +103,22 @@ pub fn Reader.expect_count(edit self, count: Size) {
 // Says that everything up to one of `any_of` comes next. The earliest delimiter wins, and the
 // longest wins a tie, so a match waits for as long as an earlier or a longer one is still possible.
 pub fn Reader.expect_until(edit self, any_of: Delimiters) {
-  claim @unread() == (old self).unread()
+  claim @unread() == (old self).unread() and @is_finished == old @is_finished
+  claim @any_of() == any_of.all() and @countdown() is none
 
   @search = :until(DelimiterSearch(any_of))
 }
 
 // Releases as much of the current section's body as is certain, or else its delimiter.
 pub fn Reader.next_piece(edit self) -> Piece {
-  claim result.released() + @unread() == (old self).unread()
+  spec unread = (old self).unread()
+
+  claim result.released() + @unread() == unread and @has_settings_of(old self)
+  claim if (old self).countdown() is some(before) {
+    @countdown() is some(after) and result.is_right_count(before, after, unread, @is_finished)
+  } else {
+    result.is_right_until(@any_of(), unread, @is_finished)
+  }
 
   stop = @search.find(@buffer[@start..], @is_finished)
   if stop.body > 0 { return :bytes(@release(stop.body, ends_section: false)) }
@@ -118,6 +132,23 @@ pub fn Reader.next_piece(edit self) -> Piece {
 // delimiter. The section can then still be read, or skipped, with `next_piece`.
 pub fn Reader.next_whole(edit self, max_size: Size = system.default_decode_limit) -> Whole
     fails TooLong {
+  spec unread = (old self).unread()
+
+  claim fails == (old self).has_body_of(max_size + 1)
+  claim if fails {
+    @unread() == unread and @countdown() == (old self).countdown()
+  }
+
+  claim if succeeds { result.released() + @unread() == unread }
+  claim @has_settings_of(old self)
+  claim if succeeds {
+    if (old self).countdown() is some(before) {
+      @countdown() is some(after) and result.is_right_count(before, after, unread, @is_finished)
+    } else {
+      result.is_right_until(@any_of(), unread, @is_finished)
+    }
+  }
+
   stop = @search.find(@buffer[@start..], @is_finished)
   if stop.body > max_size { fail TooLong { max_size } }
   if stop.delimiter is some(size) {
@@ -132,6 +163,11 @@ pub fn Reader.next_whole(edit self, max_size: Size = system.default_decode_limit
 fn Reader.release(edit self, size: Size, ends_section: Bool) -> List<u8> {
   proved require size <= @unread().size
   claim result == (old self).unread()[..size] and @unread() == (old self).unread()[size..]
+  claim @has_settings_of(old self)
+  claim if (old self).countdown() is some(before) {
+    @countdown() is some(after)
+      and after.left == if ends_section { before.count } else { before.left - size }
+  }
 
   @search.release(size, ends_section, proof_only(@unread()), proof_only(@is_finished))
 
@@ -139,20 +175,4 @@ fn Reader.release(edit self, size: Size, ends_section: Bool) -> List<u8> {
   if size == @buffer.size { return replace(edit @buffer, []) }
   @start += size
   copy @buffer[@start - size..@start]
-}
-
-// The bytes of the input that a result holds, in order.
-pub spec fn Piece.released(self) -> [u8] {
-  match self {
-    :bytes(bytes) | :end(bytes) => bytes
-    :needs_input | :input_ended => []
-  }
-}
-
-pub spec fn Whole.released(self) -> [u8] {
-  match self {
-    :section(body, delimiter) => body + delimiter
-    :cut_off(body) => body
-    :needs_input | :input_ended => []
-  }
 }

@@ -16,6 +16,10 @@ pub spec fn Search.delimiters(self) -> [List<u8>] {
   }
 }
 
+pub spec fn Search.countdown(self) -> Countdown? {
+  if self is :count(countdown) { countdown } else { none }
+}
+
 // All that the search remembers about the unread bytes is true.
 pub spec fn Search.is_sound(self, unread: [u8], is_final: Bool) -> Bool {
   match self {
@@ -30,9 +34,9 @@ pub spec fn Search.is_sound(self, unread: [u8], is_final: Bool) -> Bool {
 pub fn Search.find(edit self, unread: [u8], is_final: Bool) -> Stop {
   proved require @is_sound(unread, is_final)
   claim @is_sound(unread, is_final) and @delimiters() == (old self).delimiters()
-  claim (self is :count(_)) == (old self is :count(_))
+  claim @countdown() == (old self).countdown()
   claim if old self is :count(countdown) {
-    self == old self and result == countdown.find(unread)
+    result == countdown.find(unread)
   } else {
     result.is_right(@delimiters(), unread, is_final)
   }

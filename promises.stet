@@ -1,0 +1,100 @@
+// The terms that the reader's claims are stated in. None of this is compiled.
+
+part of delimited
+
+// The bytes of the input that a result holds, in order.
+pub spec fn Piece.released(self) -> [u8] {
+  match self {
+    :bytes(bytes) | :end(bytes) => bytes
+    :needs_input | :input_ended => []
+  }
+}
+
+pub spec fn Whole.released(self) -> [u8] {
+  match self {
+    :section(body, delimiter) => body + delimiter
+    :cut_off(body) => body
+    :needs_input | :input_ended => []
+  }
+}
+
+// The delimiters that can end the current section. A counted body has none.
+pub spec fn Reader.any_of(self) -> [List<u8>] { @search.delimiters() }
+
+// The size of a counted body, and how much of it is still to be released.
+internal spec fn Reader.countdown(self) -> Countdown? { @search.countdown() }
+
+// Both readers expect the same kind of section, and agree on whether the input has ended.
+pub spec fn Reader.has_settings_of(self, other: Reader) -> Bool {
+  @is_finished == other.is_finished
+    and @any_of() == other.any_of()
+    and @countdown()?.count == other.countdown()?.count
+}
+
+// What `next_piece` has to return for a line, or a body that ends at a delimiter.
+pub spec fn Piece.is_right_until(self, any_of: [List<u8>], unread: [u8], is_final: Bool) -> Bool {
+  match self {
+    :bytes(bytes) => bytes.size > 0
+      and is_body(any_of, unread, bytes.size, is_final)
+      and not is_body(any_of, unread, bytes.size + 1, is_final)
+    :end(delimiter) => is_longest_match(any_of, unread, 0, delimiter.size, is_final)
+    :needs_input => not is_final and is_undecided(any_of, unread, 0, is_final)
+    :input_ended => is_final and unread.size == 0
+  }
+}
+
+// What `next_piece` has to return for a counted body, and what's left of the count afterward.
+internal spec fn Piece.is_right_count(
+  self,
+  before: Countdown,
+  after: Countdown,
+  unread: [u8],
+  is_final: Bool,
+) -> Bool {
+  match self {
+    :bytes(bytes) =>
+      0 < bytes.size == min(before.left, unread.size) and after.left == before.left - bytes.size
+    :end(delimiter) => before.left == 0 and delimiter.size == 0 and after.left == before.count
+    :needs_input => not is_final and unread.size == 0 < before.left == after.left
+    :input_ended => is_final and unread.size == 0 < before.left == after.left
+  }
+}
+
+// The same two, for `next_whole`.
+pub spec fn Whole.is_right_until(self, any_of: [List<u8>], unread: [u8], is_final: Bool) -> Bool {
+  match self {
+    :section(body, delimiter) => is_body(any_of, unread, body.size, is_final)
+      and is_longest_match(any_of, unread, body.size, delimiter.size, is_final)
+    :cut_off(body) =>
+      is_final and 0 < body.size == unread.size and is_body(any_of, unread, body.size, is_final)
+    :needs_input => not is_final and any at in 0..unread.size + 1 {
+      is_body(any_of, unread, at, is_final) and is_undecided(any_of, unread, at, is_final)
+    }
+    :input_ended => is_final and unread.size == 0
+  }
+}
+
+internal spec fn Whole.is_right_count(
+  self,
+  before: Countdown,
+  after: Countdown,
+  unread: [u8],
+  is_final: Bool,
+) -> Bool {
+  match self {
+    :section(body, delimiter) =>
+      body.size == before.left and delimiter.size == 0 and after.left == before.count
+    :cut_off(body) => is_final
+      and 0 < body.size == unread.size
+      and body.size < before.left
+      and after.left == before.left - body.size
+    :needs_input => not is_final and unread.size < before.left == after.left
+    :input_ended => is_final and unread.size == 0 < before.left == after.left
+  }
+}
+
+// At least `size` of the unread bytes are certain to be in the current section's body.
+pub spec fn Reader.has_body_of(self, size: Int) -> Bool {
+  is_body(@any_of(), @unread(), size, @is_finished)
+    and if @countdown() is some(countdown) { size <= countdown.left }
+}
