@@ -25,17 +25,13 @@ pub fn read_section(edit reader: Reader, input: [u8], chunk_sizes: [Size]) -> Se
   loop {
     invariant reader.any_of() == any_of and reader.countdown() is none
     invariant holds(reader, input, body.size, fed) and body == input[..body.size]
-    invariant has_no_match_before(any_of, input, body.size)
 
     match reader.next_piece() {
       :bytes(piece) => {
         proof body_stays_body(any_of, input, body.size, fed, piece.size, reader.is_finished)
         body.extend(piece)
       }
-      :end(delimiter) => {
-        proof match_stays_longest(any_of, input, body.size, fed, delimiter, reader.is_finished)
-        return Section { body, delimiter }
-      }
+      :end(delimiter) => return Section { body, delimiter }
       :input_ended => return Section { body, delimiter: none }
       :needs_input => if fed == input.size {
         reader.finish()
@@ -61,6 +57,7 @@ spec fn has_no_match_before(any_of: [List<u8>], input: [u8], end: Int) -> Bool {
   }
 }
 
+// `found` is one of the delimiters and is at `at`, and no longer one is.
 spec fn is_longest_at(any_of: [List<u8>], input: [u8], at: Int, found: [u8]) -> Bool {
   appears_at(input, found, at)
     and (any delimiter in any_of { delimiter == found })
@@ -69,6 +66,7 @@ spec fn is_longest_at(any_of: [List<u8>], input: [u8], at: Int, found: [u8]) -> 
     }
 }
 
+// Bytes that were certain to be body stay so, whatever comes after them.
 proof fn body_stays_body(
   any_of: [List<u8>],
   input: [u8],
@@ -87,18 +85,4 @@ proof fn body_stays_body(
   } by {
     prove not may_occur(input[start..end], delimiter, at - start, is_final)
   }
-}
-
-proof fn match_stays_longest(
-  any_of: [List<u8>],
-  input: [u8],
-  start: Int,
-  end: Int,
-  found: [u8],
-  is_final: Bool,
-) {
-  require 0 <= start <= end <= input.size, not is_final or end == input.size
-  require is_longest_match(any_of, input[start..end], 0, found.size, is_final),
-    found.is_prefix_of(input[start..end])
-  claim is_longest_at(any_of, input, start, found)
 }

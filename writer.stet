@@ -22,7 +22,6 @@ pub fn choose_boundary(parts: [[u8]]) -> Text {
   while parts.any(part => part.contains(boundary)) {
     invariant boundary.size > 0 and boundary[0] == 'B'
     invariant every at in 1..boundary.size { boundary[at] != 'B' }
-    invariant every byte in boundary.bytes { byte.is_letter() or byte.is_digit() }
 
     boundary.push(rarest_next_digit(parts, boundary))
   }

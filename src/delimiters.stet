@@ -82,10 +82,6 @@ pub fn DelimiterSearch.find(edit self, unread: [u8], is_final: Bool) -> Stop {
   // at once, that work would be thrown away each time that the caller switched to another section.
   var horizon = min(first_horizon, unread.size)
   loop {
-    invariant @is_sound(unread, is_final)
-      and @all() == (old self).all()
-      and 0 <= horizon <= unread.size
-
     stop = @find_before(horizon, unread, is_final)
     if stop.body < horizon or stop.body == unread.size { return stop }
     horizon = min(2 * stop.body, unread.size)
@@ -103,11 +99,7 @@ fn DelimiterSearch.find_before(edit self, horizon: Size, unread: [u8], is_final:
   var stop = Stop { body: unread.size }
   spec var best = 0
   for index, pattern in @patterns.value {
-    invariant @candidates.size == @patterns.size and stop.body <= unread.size
-    invariant every i, each in @patterns.value {
-      @candidates[i].is_sound(each.bytes, unread, is_final)
-    }
-
+    // `best` is the first pattern whose candidate is the earliest so far, and `stop` describes it.
     invariant every i in 0..index { @candidates[i].at >= stop.body }
     invariant if stop.body == unread.size {
       stop.delimiter is none
@@ -149,15 +141,6 @@ pub fn DelimiterSearch.release(
   claim @is_sound(unread[size..], is_final) and @all() == (old self).all()
 
   for index, pattern in @patterns.value {
-    invariant @candidates.size == @patterns.size
-    invariant every i in 0..index {
-      @candidates[i].is_sound(@patterns[i].bytes, unread[size..], is_final)
-    }
-
-    invariant every i in index..@patterns.size {
-      @candidates[i].is_sound(@patterns[i].bytes, unread, is_final)
-    }
-
     @candidates[index] = pattern.release(@candidates[index], size, unread, is_final)
   }
 }

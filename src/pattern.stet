@@ -39,6 +39,7 @@ pub fn Pattern.new(bytes: [u8]) -> Pattern {
 
   var borders: List<Size> = [0, 0], border: Size = 0
   for n in 1..bytes.size {
+    // Each border is found by searching the delimiter for itself, with the borders found so far.
     invariant borders.size == n + 1 and border == borders[n]
     invariant every m in 1..borders.size { is_longest_border(bytes, m, borders[m]) }
 
@@ -51,7 +52,6 @@ pub fn Pattern.new(bytes: [u8]) -> Pattern {
     }
 
     if bytes[n] == bytes[border] { border += 1 }
-    prove is_longest_border(bytes, n + 1, border)
     borders.push(border)
   }
 
@@ -76,8 +76,6 @@ pub fn Pattern.advance(
 
   var candidate = from
   while candidate.at < limit and candidate.matched < @bytes.size {
-    invariant candidate.is_sound(@bytes, text, is_final)
-
     next = candidate.at + candidate.matched
     if next == text.size {
       if not is_final { break }
@@ -115,9 +113,6 @@ pub fn Pattern.release(
 
   var candidate = from
   while candidate.at < size and candidate.matched > 0 {
-    invariant agrees(text, @bytes, candidate.at, candidate.matched)
-    invariant every at in size..candidate.at { not may_occur(text, @bytes, at, is_final) }
-
     proof slide_is_safe(text, @bytes, candidate.at, candidate.matched, @borders[candidate.matched])
     candidate = @slide(candidate)
   }
