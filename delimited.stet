@@ -2,6 +2,8 @@
 
 pub module
 
+must only panic explicitly
+
 part promises, writer
 
 import system
@@ -113,6 +115,7 @@ pub fn Reader.expect_until(edit self, any_of: Delimiters) {
 pub fn Reader.next_piece(edit self) -> Piece {
   spec unread = (old self).unread()
 
+  claim terminates
   claim result.released() + @unread() == unread and @has_settings_of(old self)
   claim if (old self).countdown() is some(before) {
     @countdown() is some(after) and result.is_right_count(before, after, unread, @is_finished)
@@ -134,6 +137,7 @@ pub fn Reader.next_whole(edit self, max_size: Size = system.default_decode_limit
     fails TooLong {
   spec unread = (old self).unread()
 
+  claim terminates
   claim fails == (old self).has_body_of(max_size + 1)
   claim if fails {
     @unread() == unread and @countdown() == (old self).countdown()
@@ -162,6 +166,7 @@ pub fn Reader.next_whole(edit self, max_size: Size = system.default_decode_limit
 
 fn Reader.release(edit self, size: Size, ends_section: Bool) -> List<u8> {
   proved require size <= @unread().size
+  proved require if @countdown() is some(countdown) { size <= countdown.left }
   claim result == (old self).unread()[..size] and @unread() == (old self).unread()[size..]
   claim @has_settings_of(old self)
   claim if (old self).countdown() is some(before) {

@@ -14,6 +14,7 @@ pub data Joined { boundary: Text, bytes: List<u8> }
 // of them, it's first found exactly where it was written. The same parts get the same boundary, so
 // it's no secret, and is only safe for the parts that it was chosen for.
 pub fn choose_boundary(parts: [[u8]]) -> Text {
+  claim terminates
   claim result.size > 0 and every byte in result.bytes { byte.is_letter() or byte.is_digit() }
   claim every part in parts { not part.contains(result) }
   claim every part in parts { never_matches_early(result.bytes, part) }
@@ -22,6 +23,7 @@ pub fn choose_boundary(parts: [[u8]]) -> Text {
   while parts.any(part => part.contains(boundary)) {
     invariant boundary.size > 0 and boundary[0] == 'B'
     invariant every at in 1..boundary.size { boundary[at] != 'B' }
+    decreases parts.sum(part => part.size) - boundary.size
 
     boundary.push(rarest_next_digit(parts, boundary))
   }
@@ -32,6 +34,7 @@ pub fn choose_boundary(parts: [[u8]]) -> Text {
 // Adding this digit leaves at most a tenth of the occurrences of `prefix`, so even parts that were
 // made to defeat the search get a short boundary in a few passes.
 fn rarest_next_digit(parts: [[u8]], prefix: [u8]) -> Ascii {
+  require not prefix.is_empty()
   claim result.is_digit()
 
   var counts = [0; 10]

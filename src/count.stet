@@ -13,4 +13,8 @@ pub fn Countdown.find(self, unread: [u8]) -> Stop {
 }
 
 // Moves on, as `size` bytes of the body are released.
-pub fn Countdown.release(edit self, size: Size) { @left -= size }
+pub fn Countdown.release(edit self, size: Size) {
+  proved require size <= @left
+
+  @left -= size
+}

@@ -31,6 +31,7 @@ EmptyDelimiter is Shown {
 // The delimiters' order doesn't matter, and nor do repeats. With none at all, a section runs to the
 // end of the input.
 pub fn Delimiters.new(delimiters: [[u8]]) -> Delimiters fails EmptyDelimiter {
+  claim terminates
   claim fails == delimiters.any(bytes => bytes.is_empty())
   claim if succeeds {
     every given in delimiters {
@@ -137,7 +138,7 @@ pub fn DelimiterSearch.release(
   unread: ProofOnly<List<u8>>,
   is_final: ProofOnly<Bool>,
 ) {
-  proved require @is_sound(unread, is_final) and size <= unread.size
+  proved require @is_sound(unread, is_final) and size <= unread.size <= Size.largest()
   claim @is_sound(unread[size..], is_final) and @all() == (old self).all()
 
   for index, pattern in @patterns.value {

@@ -76,6 +76,9 @@ pub fn Pattern.advance(
 
   var candidate = from
   while candidate.at < limit and candidate.matched < @bytes.size {
+    // Each pass moves the start or the end of the match forward, which is why the time is linear.
+    decreases 2 * (text.size - candidate.at) - candidate.matched
+
     next = candidate.at + candidate.matched
     if next == text.size {
       if not is_final { break }
@@ -108,11 +111,13 @@ pub fn Pattern.release(
   text: ProofOnly<List<u8>>,
   is_final: ProofOnly<Bool>,
 ) -> Candidate {
-  proved require size <= text.size and from.is_sound(@bytes, text, is_final)
+  proved require size <= text.size <= Size.largest() and from.is_sound(@bytes, text, is_final)
   claim result.is_sound(@bytes, text[size..], is_final)
 
   var candidate = from
   while candidate.at < size and candidate.matched > 0 {
+    invariant candidate.at + candidate.matched == from.at + from.matched
+
     proof slide_is_safe(text, @bytes, candidate.at, candidate.matched, @borders[candidate.matched])
     candidate = @slide(candidate)
   }
@@ -128,6 +133,9 @@ pub fn Pattern.release(
 
 // Gives up a candidate for the next one that the bytes it matched allow.
 fn Pattern.slide(self, candidate: Candidate) -> Candidate {
+  proved require 0 < candidate.matched <= @bytes.size
+    and candidate.at + candidate.matched <= Size.largest()
+
   border = @borders[candidate.matched]
   Candidate { at: candidate.at + candidate.matched - border, matched: border }
 }

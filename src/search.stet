@@ -57,7 +57,8 @@ pub fn Search.release(
   unread: ProofOnly<List<u8>>,
   is_final: ProofOnly<Bool>,
 ) {
-  proved require @is_sound(unread, is_final) and size <= unread.size
+  proved require @is_sound(unread, is_final) and size <= unread.size <= Size.largest()
+  proved require if @countdown() is some(countdown) { size <= countdown.left }
   claim @is_sound(unread[size..], is_final) and @delimiters() == (old self).delimiters()
 
   match edit self {
