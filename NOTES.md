@@ -12,7 +12,7 @@
 4. A counted body has exactly the bytes that I asked for, whatever they are.
 5. I get body bytes as soon as they're certain. Only a tail that might begin a delimiter is held back.
 6. A chosen boundary never matches early, whether inside a part or across the end of one.
-7. No input, however it's chunked, makes the reader search the same bytes over and over.
+7. While I keep expecting the same delimiters, no input, however it's chunked, makes the reader search the same bytes over and over.
 
 ## Other rules
 - An `expect_` call in the middle of a section abandons it. What was held back belongs to the new section.

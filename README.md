@@ -60,5 +60,15 @@ Time is linear in the input for each delimiter, whatever the delimiter's length 
 
 On one core, test/large.stet passed counted bodies at 40 GB/s, parts with two MIME delimiters at 9 GB/s or more, and 40-byte lines at 1.7 GB/s. Its slowest hostile input, where every byte is a section, ran at 33 MB/s.
 
-## What's checked
-The reader is tested against a plain version, on random mixes of sections and chunks, and on every short input for every pair of short delimiters. The writer is tested by reading its parts back.
+## What's proved
+- The pieces and delimiters returned, followed by `unread()`, are exactly the bytes that were pushed.
+- A line or a delimited body ends at the earliest delimiter in the whole input, and at the longest one there, however the input was chunked (proved.stet).
+- `next_piece` releases every byte that's certain to be body. When it asks for input, it's holding nothing, or else a tail that more bytes could turn into a delimiter.
+- A counted body ends after exactly its count of bytes.
+- `next_whole` fails exactly when more than `max_size` bytes are certain to be body, and then releases nothing.
+- A chosen boundary is in none of the parts. Written after a part, it has no match that starts inside that part, even across its end. `join` writes each part and then the boundary.
+- `next_piece`, `next_whole`, `Delimiters` and `choose_boundary` always come to an end, and no index is ever out of range.
+
+A `push` after `finish()`, and a negative count or `max_size`, are checked at run time, and panic.
+
+These are only tested: that time is linear and memory stays small, that a boundary is short, that joined parts are read back by a `Reader`, and that a boundary is still safe with MIME's `\r\n--` before it. The reader is also compared with a plain version, on random mixes of sections and chunks, and on every short input for every pair of short delimiters.
