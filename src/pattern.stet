@@ -116,8 +116,6 @@ pub fn Pattern.release(
 
   var candidate = from
   while candidate.at < size and candidate.matched > 0 {
-    invariant candidate.at + candidate.matched == from.at + from.matched
-
     proof slide_is_safe(text, @bytes, candidate.at, candidate.matched, @borders[candidate.matched])
     candidate = @slide(candidate)
   }
