@@ -27,6 +27,7 @@ pub type Reader {
   search: Search,
 } where start <= buffer.size
   claim @search.is_sound(@buffer[@start..], @is_finished)
+  claim every pub method except [push] { @bytes_kept() <= (old self).bytes_kept() }
 
 // What `next_piece` returns.
 pub type Piece =
@@ -62,6 +63,9 @@ pub fn Reader.push(edit self, chunk: [u8]) {
   require not @is_finished
   claim @unread() == (old self).unread() + chunk
   claim @has_settings_of(old self) and @countdown() == (old self).countdown()
+
+  // Released bytes don't pile up, whatever the chunks' sizes.
+  claim @bytes_kept() <= 2 * (old self).unread().size + chunk.size
 
   // Waiting until half of the buffer is spent means that no more bytes are moved than released.
   if @start >= @buffer.size - @start {

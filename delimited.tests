@@ -32,11 +32,13 @@ test "the end of the input releases what was held back" {
 }
 
 test "released bytes don't pile up" {
+  (size, times) = each((11, 1000), (64 << 10, 4), (1 << 20, 4))
+  chunk = "x".repeat(size - 1) + "\r"
   var reader = Reader()
-  for _ in 0..1000 {
-    reader.push("0123456789\r")
+  for _ in 0..times {
+    reader.push(chunk)
     expect reader.next_piece() is :bytes(_)
-    expect reader.buffer.size <= 12
+    expect reader.buffer.size <= size + 1
   }
 }
 

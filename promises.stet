@@ -21,6 +21,9 @@ pub spec fn Whole.released(self) -> [u8] {
 // The delimiters that can end the current section. A counted body has none.
 pub spec fn Reader.any_of(self) -> [List<u8>] { @search.delimiters() }
 
+// How many bytes of the input are in the reader's memory, whether or not they've been released.
+pub spec fn Reader.bytes_kept(self) -> Int { @buffer.size }
+
 // The size of a counted body, and how much of it is still to be released.
 internal spec fn Reader.countdown(self) -> Countdown? { @search.countdown() }
 

@@ -3,6 +3,7 @@
 
 import delimited { Delimiters, Reader, join }
 import random
+import tasks
 
 const kilobyte = 1024
 const megabyte = 1024 * kilobyte
@@ -20,6 +21,23 @@ fn check<E>(name: Str, input_size: Int, expected: Totals, run: fn() -> Totals fa
   Console.print(
     "{name.pad_end(52)} {(F64(input_size) / 1e6 / seconds).to_fixed(0).pad_start(6)} MB/s"
   )
+}
+
+data OverLimit { name: Text, limit: tasks.StopReason }
+
+// Stops a case that goes over its limits, and names it. Counting slows the case down a little.
+fn check_within<E: Copy>(
+  limits: tasks.Limits,
+  name: Str,
+  input_size: Int,
+  expected: Totals,
+  run: concurrent fn() -> Totals fails E,
+) {
+  check(name, input_size, expected, () => {
+    tasks.isolated(limits: limits, () => run()) catch tasks.StopReport(report) {
+      fail OverLimit { name, limit: report.reason }
+    }
+  })
 }
 
 fn take_pieces(edit reader: Reader, edit totals: Totals) {
@@ -105,6 +123,41 @@ fn check_ordinary_inputs() {
   )
 }
 
+// Passes 512 MB through in pieces, and is stopped if that takes more than 2 MB of memory.
+fn check_memory(name: Str, reader: Reader, chunk: [u8], per_chunk: Totals) {
+  times = 512 * megabyte / chunk.size
+  check_within(
+    tasks.Limits { memory: 2 * megabyte },
+    name,
+    times * chunk.size,
+    Totals { sections: times * per_chunk.sections, body_bytes: times * per_chunk.body_bytes },
+    () => pump(reader, chunk, times, take_pieces),
+  )
+}
+
+// A tail that's held back keeps the reader from ever emptying its buffer.
+fn check_small_memory() {
+  lines = ("x".repeat(62) + "\n\r").repeat(kilobyte)
+  check_memory("lines, with a CR at each chunk's end", Reader(), lines, Totals {
+    sections: kilobyte,
+    body_bytes: 63 * kilobyte,
+  })
+
+  check_memory(
+    "a part, with a near miss at each chunk's end",
+    reader_until(Delimiters(["\r\n--Boundary"])),
+    "x".repeat(64 * kilobyte - 9) + "\r\n--Bound",
+    Totals { body_bytes: 64 * kilobyte },
+  )
+
+  var counted = Reader()
+  counted.expect_count(kilobyte)
+  check_memory("counted bodies of 1 KB", counted, lines, Totals {
+    sections: 64,
+    body_bytes: 64 * kilobyte,
+  })
+}
+
 fn check_hostile_inputs() {
   size = 4 * megabyte
   run = "a".repeat(megabyte)
@@ -172,6 +225,7 @@ fn check_writer() {
 
 fn main() {
   check_ordinary_inputs()
+  check_small_memory()
   check_hostile_inputs()
   check_writer()
 }
