@@ -3,7 +3,7 @@
 // The reader's own claims are about the bytes that it has seen so far. This one is about the whole
 // input, and doesn't mention chunks or partial matches, so it shows that chunking doesn't matter.
 
-import ./delimited { Reader }
+import ./delimited { Reader, Whole }
 import ./src/rules { is_body, is_longest_match, may_occur }
 
 // The delimiter is none if the input ended first.
@@ -42,6 +42,13 @@ pub fn read_section(edit reader: Reader, input: [u8], chunk_sizes: [Size]) -> Se
       }
     }
   }
+}
+
+// With no `max_size`, no section is too long.
+pub fn next_whole_with_no_limit(edit reader: Reader) -> Whole {
+  claim succeeds
+
+  reader.next_whole()
 }
 
 // The reader's unread bytes are the input from `start` to `end`, and it wasn't finished too soon.

@@ -123,6 +123,18 @@ fn check_ordinary_inputs() {
   )
 }
 
+// With no max_size, a body is only limited by memory.
+fn check_large_whole() {
+  chunk = "x".repeat(64 * kilobyte)
+  size = 100 * megabyte
+  check(
+    "a line of 100 MB, read whole",
+    size,
+    Totals { body_bytes: size },
+    () => pump(Reader(), chunk, size / chunk.size, take_wholes),
+  )
+}
+
 // Passes 512 MB through in pieces, and is stopped if that takes more than 2 MB of memory.
 fn check_memory(name: Str, reader: Reader, chunk: [u8], per_chunk: Totals) {
   times = 512 * megabyte / chunk.size
@@ -225,6 +237,7 @@ fn check_writer() {
 
 fn main() {
   check_ordinary_inputs()
+  check_large_whole()
   check_small_memory()
   check_hostile_inputs()
   check_writer()
