@@ -1,12 +1,17 @@
 // Runs large and hostile inputs through the built package, checks what comes out, and prints the
-// speeds. A search that went over the same bytes again would take hours on the hostile ones.
+// speeds.
 
+import cores
 import delimited { Delimiters, Reader, join }
 import random
 import tasks
 
 const kilobyte = 1024
 const megabyte = 1024 * kilobyte
+
+// Each hostile input takes a second or two. A search that went over the same bytes again would take
+// from minutes to hours.
+const linear_time = tasks.Limits { cpu: :total(20s) }
 
 // What came out of a reader.
 data Totals { sections: Int = 0, body_bytes: Int = 0 }
@@ -31,10 +36,12 @@ fn check_within<E: Copy>(
   name: Str,
   input_size: Int,
   expected: Totals,
-  run: concurrent fn() -> Totals fails E,
+  run: pure fn() -> Totals fails E,
 ) {
   check(name, input_size, expected, () => {
-    tasks.isolated(limits: limits, () => run()) catch tasks.StopReport(report) {
+    tasks.isolated(limits: limits, () => {
+      cores.compute(() => run()) else panic("nothing here cancels a case")
+    }) catch tasks.StopReport(report) {
       fail OverLimit { name, limit: report.reason }
     }
   })
@@ -127,7 +134,8 @@ fn check_ordinary_inputs() {
 fn check_large_whole() {
   chunk = "x".repeat(64 * kilobyte)
   size = 100 * megabyte
-  check(
+  check_within(
+    linear_time,
     "a line of 100 MB, read whole",
     size,
     Totals { body_bytes: size },
@@ -174,19 +182,22 @@ fn check_hostile_inputs() {
   size = 4 * megabyte
   run = "a".repeat(megabyte)
   near_miss = Delimiters([run + "b"])
-  check(
+  check_within(
+    linear_time,
     "one line, a byte at a time",
     size,
     Totals { body_bytes: size },
     () => pump(Reader(), "a", size, take_wholes),
   )
-  check(
+  check_within(
+    linear_time,
     "a 1 MB delimiter that never quite matches",
     16 * size,
     Totals { body_bytes: 16 * size },
     () => pump(reader_until(near_miss), run, 64, take_pieces),
   )
-  check(
+  check_within(
+    linear_time,
     "the same, a byte at a time",
     size,
     Totals { body_bytes: size },
@@ -194,7 +205,8 @@ fn check_hostile_inputs() {
   )
 
   nested = Delimiters(["a", run + "b"])
-  check(
+  check_within(
+    linear_time,
     "a short delimiter that waits on a 1 MB one",
     size,
     Totals { sections: size },
@@ -204,7 +216,8 @@ fn check_hostile_inputs() {
   // Each section starts a new search, and one of its delimiters is nowhere in the chunk.
   rare = Delimiters([",", "never"])
   fields = "abc,".repeat(size)
-  check(
+  check_within(
+    linear_time,
     "a switch after each field of one 16 MB chunk",
     fields.size,
     Totals { sections: size, body_bytes: 3 * size },
@@ -223,7 +236,8 @@ fn check_hostile_inputs() {
 
 fn check_writer() {
   guesses = List.filled_by(1_000_000, n => "Boundary{n.zero_pad(6)}").join("")
-  check(
+  check_within(
+    linear_time,
     "joining and splitting a million guessed boundaries",
     2 * guesses.size,
     Totals { sections: 2, body_bytes: 2 * guesses.size },
@@ -236,9 +250,10 @@ fn check_writer() {
 }
 
 fn main() {
+  // These come first, since they're the quickest to name a search that has become quadratic.
+  check_hostile_inputs()
+  check_writer()
   check_ordinary_inputs()
   check_large_whole()
   check_small_memory()
-  check_hostile_inputs()
-  check_writer()
 }
