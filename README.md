@@ -56,7 +56,7 @@ Build a `Delimiters` once and reuse it. It fails if a delimiter is empty. A matc
 A boundary is predictable, and is only safe for the parts that it was chosen for. If you write headers or anything else between boundaries, make them part of the parts.
 
 ## Speed
-Time is linear in the input for each delimiter, whatever the delimiter's length and however the input is chunked. The exception is that an `expect_` call starts a new search, which looks at a held-back tail again. Each delimiter is sought separately, which suits a handful and not thousands. If you take out what's ready after each push, `next_piece` needs memory for about a chunk and the longest delimiter.
+Time is linear in the input for each delimiter, whatever the delimiter's length and however the input is chunked. The exception is that a switch to other delimiters starts a new search, which looks at the unread bytes again. Each delimiter is sought separately, which suits a handful and not thousands. If you take out what's ready after each push, `next_piece` needs memory for about a chunk and the longest delimiter.
 
 On one core, test/large.stet passed counted bodies at 40 GB/s, parts with two MIME delimiters at 9 GB/s or more, and 40-byte lines at 1.7 GB/s. Its slowest hostile input, where every byte is a section, ran at 33 MB/s.
 

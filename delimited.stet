@@ -88,14 +88,15 @@ pub fn Reader.finish(edit self) {
 pub fn Reader.unread(self) -> [u8] { @buffer[@start..] }
 
 // Each `expect_` call starts a section at the first unread byte, even if another is under way. Once
-// that section ends, the reader expects another like it until it's told otherwise.
+// that section ends, the reader expects another like it until it's told otherwise. Naming the
+// same delimiters again keeps the search that's under way, so its bytes aren't searched again.
 
 // Says that a line comes next, which ends at LF or CR LF.
 pub fn Reader.expect_line(edit self) {
   claim @unread() == (old self).unread() and @is_finished == old @is_finished
   claim @any_of() == line_endings() and @countdown() is none
 
-  @search = :line(LineSearch())
+  if @search is not :line(_) { @search = :line(LineSearch()) }
 }
 
 // Says that exactly `count` bytes come next. Their delimiter is empty.
@@ -112,6 +113,7 @@ pub fn Reader.expect_until(edit self, any_of: Delimiters) {
   claim @unread() == (old self).unread() and @is_finished == old @is_finished
   claim @any_of() == any_of.all() and @countdown() is none
 
+  if @search is :until(search) and search.is_for(any_of) { return }
   @search = :until(DelimiterSearch(any_of))
 }
 

@@ -158,6 +158,24 @@ test "a tail that was held back belongs to whatever is expected next" {
   expect reader.next_whole() == :section("ab", "\n")
 }
 
+test "naming the same delimiters again keeps what the search has learned" {
+  var reader = reader_until(["--end"], "abc--e")
+  expect reader.next_whole() == :needs_input
+  searched = copy reader.search
+  reader.expect_until(Delimiters(["--end"]))
+  expect reader.search == searched
+  reader.expect_until(Delimiters(["--e"]))
+  expect reader.next_whole() == :section("abc", "--e")
+}
+
+test "expecting a line again keeps what the search has learned" {
+  var reader = reader_of("abc")
+  expect reader.next_whole() == :needs_input
+  searched = copy reader.search
+  reader.expect_line()
+  expect reader.search == searched
+}
+
 test "with no delimiters, everything passes through" {
   var reader = reader_until([], "a\n")
   expect reader.next_piece() == :bytes("a\n")

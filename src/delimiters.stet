@@ -73,6 +73,11 @@ pub fn DelimiterSearch.new(delimiters: Delimiters) -> DelimiterSearch {
   DelimiterSearch { patterns, candidates: List.filled(patterns.size, Candidate {}) }
 }
 
+// Copies of one `Delimiters` share their tables, so for those this doesn't compare any bytes.
+pub fn DelimiterSearch.is_for(self, delimiters: Delimiters) -> Bool {
+  @patterns == delimiters.longest_first
+}
+
 // `is_final` says that no more bytes will follow `unread`.
 pub fn DelimiterSearch.find(edit self, unread: [u8], is_final: Bool) -> Stop {
   proved require @is_sound(unread, is_final)

@@ -70,6 +70,16 @@ fn take_wholes(edit reader: Reader, edit totals: Totals) {
   }
 }
 
+// Takes out complete sections, and says what comes next before each.
+fn take_expected(edit reader: Reader, edit totals: Totals, say_next: fn(edit Reader)) {
+  loop {
+    say_next(edit reader)
+    :section(body, _) = reader.next_whole() else return
+    totals.body_bytes += body.size
+    totals.sections += 1
+  }
+}
+
 // Pushes `times` copies of a chunk, and takes out what's ready after each.
 fn pump<E>(
   take first: Reader,
@@ -213,6 +223,26 @@ fn check_hostile_inputs() {
     () => pump(reader_until(nested), run, 4, take_wholes),
   )
 
+  check_within(
+    linear_time,
+    "the same, expected anew for each section",
+    size,
+    Totals { sections: size },
+    () => pump(Reader(), run, 4, (reader, totals) => {
+      take_expected(edit reader, edit totals, each_reader => each_reader.expect_until(nested))
+    }),
+  )
+  check_within(
+    linear_time,
+    "one line, expected anew after each byte",
+    size,
+    Totals { body_bytes: size },
+    () => pump(Reader(), "a", size, (reader, totals) => {
+      reader.expect_line()
+      take_wholes(edit reader, edit totals)
+    }),
+  )
+
   // Each section starts a new search, and one of its delimiters is nowhere in the chunk.
   rare = Delimiters([",", "never"])
   fields = "abc,".repeat(size)
@@ -221,16 +251,12 @@ fn check_hostile_inputs() {
     "a switch after each field of one 16 MB chunk",
     fields.size,
     Totals { sections: size, body_bytes: 3 * size },
-    () => {
-      var reader = Reader(), totals = Totals {}
-      reader.push(fields)
-      loop {
-        reader.expect_until(rare)
-        :section(body, _) = reader.next_whole() else return totals
-        totals.body_bytes += body.size
-        totals.sections += 1
-      }
-    },
+    () => pump(Reader(), fields, 1, (reader, totals) => {
+      take_expected(edit reader, edit totals, each_reader => {
+        each_reader.expect_line()
+        each_reader.expect_until(rare)
+      })
+    }),
   )
 }
 
