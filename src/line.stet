@@ -1,5 +1,6 @@
 // Finds the end of a line, which is LF or CR LF.
 
+import cost
 import ./stop { Stop }
 
 // The first `checked` unread bytes have no LF, so a long line in small chunks is searched only
@@ -12,12 +13,16 @@ pub spec fn LineSearch.is_sound(self, unread: [u8]) -> Bool {
   @checked <= unread.size and every at in 0..@checked { unread[at] != '\n' }
 }
 
+// The most steps that searching the rest of `size` unread bytes can take.
+pub spec fn LineSearch.work_left(self, size: Int) -> Int { size - @checked }
+
 pub fn LineSearch.new() -> LineSearch { LineSearch { checked: 0 } }
 
 // `is_final` says that no more bytes will follow `unread`.
 pub fn LineSearch.find(edit self, unread: [u8], is_final: Bool) -> Stop {
   proved require @is_sound(unread)
   claim @is_sound(unread) and result.is_right(line_endings(), unread, is_final)
+  claim cost.steps() + @work_left(unread.size) <= (old self).work_left(unread.size)
 
   @checked += unread[@checked..].find_or_end('\n')
   follows_return = @checked > 0 and unread[@checked - 1] == '\r'

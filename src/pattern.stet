@@ -1,6 +1,7 @@
 // Searches a growing text for one delimiter, by the Knuth-Morris-Pratt method. No byte is searched
 // twice, however long the delimiter is and however the text arrives.
 
+import cost
 import ./rules { agrees, may_occur }
 
 // How much of a delimiter's front is used to skip ahead with vector instructions. A few bytes rule
@@ -32,6 +33,10 @@ pub spec fn Candidate.is_sound(self, delimiter: [u8], text: [u8], is_final: Bool
   agrees(text, delimiter, @at, @matched)
     and every at in 0..@at { not may_occur(text, delimiter, at, is_final) }
 }
+
+// The most steps that searching the rest of a text of `size` bytes can take. Each pass of a search
+// takes up to 20, and moves the start or the end of the match forward.
+pub spec fn Candidate.work_left(self, size: Int) -> Int { 20 * (2 * (size - @at) - @matched) }
 
 pub fn Pattern.new(bytes: [u8]) -> Pattern {
   require not bytes.is_empty()
@@ -73,11 +78,13 @@ pub fn Pattern.advance(
   claim result.at >= limit
     or result.matched == @bytes.size
     or (not is_final and result.at + result.matched == text.size)
+  claim cost.steps() + result.work_left(text.size) <= from.work_left(text.size) + 1
 
   var candidate = from
   while candidate.at < limit and candidate.matched < @bytes.size {
     // Each pass moves the start or the end of the match forward, which is why the time is linear.
     decreases 2 * (text.size - candidate.at) - candidate.matched
+    invariant cost.steps() + candidate.work_left(text.size) <= from.work_left(text.size)
 
     next = candidate.at + candidate.matched
     if next == text.size {
@@ -113,9 +120,12 @@ pub fn Pattern.release(
 ) -> Candidate {
   proved require size <= text.size <= Size.largest() and from.is_sound(@bytes, text, is_final)
   claim result.is_sound(@bytes, text[size..], is_final)
+  claim cost.steps() + result.work_left(text.size - size) <= from.work_left(text.size)
 
   var candidate = from
   while candidate.at < size and candidate.matched > 0 {
+    invariant cost.steps() + candidate.work_left(text.size) <= from.work_left(text.size)
+
     proof slide_is_safe(text, @bytes, candidate.at, candidate.matched, @borders[candidate.matched])
     candidate = @slide(candidate)
   }
@@ -143,6 +153,7 @@ fn Pattern.skip(self, text: [u8], from: Size, limit: Size) -> Candidate {
   proved require from <= limit <= text.size
   claim agrees(text, @bytes, result.at, result.matched) and result.at >= from
   claim every at in from..result.at { not may_occur(text, @bytes, at, false) }
+  claim cost.steps() <= 4 * (result.at - from + lead_size + 1)
 
   lead = @bytes.first_items(lead_size)
   end = min(limit + lead.size - 1, text.size)
