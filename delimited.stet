@@ -6,9 +6,10 @@ must only panic explicitly
 
 part promises, writer
 
+import cost
 import system
 import ./src/count { Countdown }
-import ./src/delimiters { DelimiterSearch }
+import ./src/delimiters { DelimiterSearch, work_grows, work_is_limited }
 import ./src/line { LineSearch, line_endings }
 import ./src/rules { is_body, is_longest_match, is_undecided }
 import ./src/search { Search }
@@ -66,6 +67,7 @@ pub fn Reader.push(edit self, chunk: [u8]) {
 
   // Released bytes don't pile up, whatever the chunks' sizes.
   claim @bytes_kept() <= 2 * (old self).unread().size + chunk.size
+  claim cost.steps() + @work_left() <= (old self).work_left() + @work_per_item() * (chunk.size + 1)
 
   // Waiting until half of the buffer is spent means that no more bytes are moved than released.
   if @start >= @buffer.size - @start {
@@ -73,6 +75,7 @@ pub fn Reader.push(edit self, chunk: [u8]) {
     @buffer.remove_range(0, spent)
   }
 
+  proof if @search is :until(search) { work_grows(search, @unread().size, chunk.size) }
   @buffer.extend(chunk)
 }
 
@@ -80,6 +83,7 @@ pub fn Reader.push(edit self, chunk: [u8]) {
 pub fn Reader.finish(edit self) {
   claim @unread() == (old self).unread() and @is_finished
   claim @any_of() == (old self).any_of() and @countdown() == (old self).countdown()
+  claim @work_left() == (old self).work_left()
 
   @is_finished = true
 }
@@ -95,6 +99,7 @@ pub fn Reader.unread(self) -> [u8] { @buffer[@start..] }
 pub fn Reader.expect_line(edit self) {
   claim @unread() == (old self).unread() and @is_finished == old @is_finished
   claim @any_of() == line_endings() and @countdown() is none
+  claim if (old self).expects_line() { identical(self, old self) }
 
   if @search is not :line(_) { @search = :line(LineSearch()) }
 }
@@ -112,6 +117,7 @@ pub fn Reader.expect_count(edit self, count: Size) {
 pub fn Reader.expect_until(edit self, any_of: Delimiters) {
   claim @unread() == (old self).unread() and @is_finished == old @is_finished
   claim @any_of() == any_of.all() and @countdown() is none
+  claim if (old self).expects_until(any_of) { identical(self, old self) }
 
   if @search is :until(search) and search.is_for(any_of) { return }
   @search = :until(DelimiterSearch(any_of))
@@ -122,6 +128,7 @@ pub fn Reader.next_piece(edit self) -> Piece {
   spec unread = (old self).unread()
 
   claim terminates
+  claim cost.steps() + @work_left() <= (old self).work_left() + @work_per_item()
   claim result.released() + @unread() == unread and @has_settings_of(old self)
   claim if (old self).countdown() is some(before) {
     @countdown() is some(after) and result.is_right_count(before, after, unread, @is_finished)
@@ -144,6 +151,7 @@ pub fn Reader.next_whole(edit self, max_size: Size = system.default_decode_limit
   spec unread = (old self).unread()
 
   claim terminates
+  claim cost.steps() + @work_left() <= (old self).work_left() + @work_per_item()
   claim fails == (old self).has_body_of(max_size + 1)
   claim if fails {
     @unread() == unread and @countdown() == (old self).countdown()
@@ -179,6 +187,8 @@ fn Reader.release(edit self, size: Size, ends_section: Bool) -> List<u8> {
     @countdown() is some(after)
       and after.left == if ends_section { before.count } else { before.left - size }
   }
+
+  claim cost.steps() + @work_left() <= (old self).work_left() + @any_of().size + 1
 
   @search.release(size, ends_section, proof_only(@unread()), proof_only(@is_finished))
 

@@ -21,8 +21,27 @@ pub spec fn Whole.released(self) -> [u8] {
 // The delimiters that can end the current section. A counted body has none.
 pub spec fn Reader.any_of(self) -> [List<u8>] { @search.delimiters() }
 
+pub spec fn Reader.expects_line(self) -> Bool { @search is :line(_) }
+
+pub spec fn Reader.expects_until(self, any_of: Delimiters) -> Bool {
+  @search is :until(_) and @any_of() == any_of.all()
+}
+
 // How many bytes of the input are in the reader's memory, whether or not they've been released.
 pub spec fn Reader.bytes_kept(self) -> Int { @buffer.size }
+
+// The most steps that the bytes in the reader can still take, so long as it expects the same
+// delimiters. Each is searched once, copied out once, and later makes room for a `push`.
+pub spec fn Reader.work_left(self) -> Int {
+  claim 0 <= result <= @work_per_item() * @bytes_kept() by {
+    if @search is :until(search) { work_is_limited(search, @unread(), @is_finished) }
+  }
+
+  @search.work_left(@unread().size) + 2 * @unread().size + @start
+}
+
+// The most steps that a byte adds to `work_left`, and that a call takes besides.
+pub spec fn Reader.work_per_item(self) -> Int { 100 * (@any_of().size + 1) }
 
 // The size of a counted body, and how much of it is still to be released.
 internal spec fn Reader.countdown(self) -> Countdown? { @search.countdown() }

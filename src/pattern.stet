@@ -15,7 +15,7 @@ pub type Pattern {
   // its suffix. That much of a match of n bytes survives when the match fails.
   borders: List<Size>,
 }
-  claim @bytes.size > 0 and @borders.size == @bytes.size + 1
+  claim @bytes.size > 0 and @borders.size == @bytes.size + 1 and @borders[0] == 0
   claim every n in 1..@borders.size { is_longest_border(@bytes, n, @borders[n]) }
 
 spec fn is_longest_border(bytes: [u8], n: Int, border: Int) -> Bool {
@@ -182,5 +182,16 @@ proof fn slide_is_safe(text: [u8], bytes: [u8], at: Int, matched: Int, border: I
     not agrees(text, bytes, later, at + matched - later)
   } by {
     prove not agrees(bytes, bytes, later - at, matched - (later - at))
+  }
+}
+
+// A pattern's table follows from its bytes.
+pub proof fn bytes_decide_pattern(a: Pattern, b: Pattern) {
+  require a.bytes == b.bytes
+  claim a == b
+
+  prove every n in 1..a.borders.size { a.borders[n] == b.borders[n] } by {
+    prove agrees(a.bytes, a.bytes, n - a.borders[n], a.borders[n])
+    prove agrees(a.bytes, a.bytes, n - b.borders[n], b.borders[n])
   }
 }

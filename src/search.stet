@@ -1,5 +1,6 @@
 // The search for the end of the current section, whichever kind it is.
 
+import cost
 import ./count { Countdown }
 import ./delimiters { DelimiterSearch }
 import ./line { LineSearch, line_endings }
@@ -29,6 +30,15 @@ pub spec fn Search.is_sound(self, unread: [u8], is_final: Bool) -> Bool {
   }
 }
 
+// The most steps that searching the rest of `size` unread bytes can take.
+pub spec fn Search.work_left(self, size: Int) -> Int {
+  match self {
+    :line(search) => search.work_left(size)
+    :count(_) => 0
+    :until(search) => search.work_left(size)
+  }
+}
+
 // `unread` may have grown since the last call, and may only have shrunk as `release` was told.
 // `is_final` says that no more bytes will follow it.
 pub fn Search.find(edit self, unread: [u8], is_final: Bool) -> Stop {
@@ -40,6 +50,9 @@ pub fn Search.find(edit self, unread: [u8], is_final: Bool) -> Stop {
   } else {
     result.is_right(@delimiters(), unread, is_final)
   }
+
+  claim cost.steps() + @work_left(unread.size)
+    <= (old self).work_left(unread.size) + 82 * @delimiters().size + 41
 
   match edit self {
     :line(search) => search.find(unread, is_final)
@@ -60,6 +73,8 @@ pub fn Search.release(
   proved require @is_sound(unread, is_final) and size <= unread.size <= Size.largest()
   proved require if @countdown() is some(countdown) { size <= countdown.left }
   claim @is_sound(unread[size..], is_final) and @delimiters() == (old self).delimiters()
+  claim cost.steps() + @work_left(unread.size - size)
+    <= (old self).work_left(unread.size) + @delimiters().size
 
   match edit self {
     :line(search) => search.release(size)
