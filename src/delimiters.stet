@@ -127,12 +127,13 @@ pub fn DelimiterSearch.find(edit self, unread: [u8], is_final: Bool) -> Stop {
   var horizon = min(first_horizon, unread.size)
   spec var rounds = 0
   loop {
+    decreases unread.size - horizon
     invariant 0 <= rounds < most_rounds and horizon >= min(first_horizon << rounds, unread.size)
     invariant cost.steps() + @work_left(unread.size)
       <= (old self).work_left(unread.size) + rounds * (2 * @all().size + 1)
 
     stop = @find_before(horizon, unread, is_final)
-    if stop.body < horizon or stop.body == unread.size { return stop }
+    if stop.body < horizon or stop.body >= unread.size { return stop }
     horizon = min(2 * stop.body, unread.size)
     spec rounds += 1
   }

@@ -49,11 +49,12 @@ pub fn Pattern.new(bytes: [u8]) -> Pattern {
     invariant every m in 1..borders.size { is_longest_border(bytes, m, borders[m]) }
 
     while border > 0 and bytes[n] != bytes[border] {
+      decreases border
       invariant border < n and agrees(bytes, bytes, n - border, border)
       invariant every at in 1..n - border { not agrees(bytes, bytes, at, n + 1 - at) }
 
       proof slide_is_safe(bytes, bytes, n - border, border, borders[border])
-      border = borders[border]
+      border = border_of(borders, border)
     }
 
     if bytes[n] == bytes[border] { border += 1 }
@@ -61,6 +62,13 @@ pub fn Pattern.new(bytes: [u8]) -> Pattern {
   }
 
   Pattern { bytes, borders }
+}
+
+// `stet add` doesn't prove claims, so this `require` is what shows it that each loop here ends.
+fn border_of(borders: [Size], n: Size) -> Size {
+  require n < borders.size and borders[n] < n
+
+  borders[n]
 }
 
 // Moves a candidate on until it's a whole match, or runs into the end of a text that may still
@@ -124,6 +132,7 @@ pub fn Pattern.release(
 
   var candidate = from
   while candidate.at < size and candidate.matched > 0 {
+    decreases candidate.matched
     invariant cost.steps() + candidate.work_left(text.size) <= from.work_left(text.size)
 
     proof slide_is_safe(text, @bytes, candidate.at, candidate.matched, @borders[candidate.matched])
@@ -144,7 +153,7 @@ fn Pattern.slide(self, candidate: Candidate) -> Candidate {
   proved require 0 < candidate.matched <= @bytes.size
     and candidate.at + candidate.matched <= Size.largest()
 
-  border = @borders[candidate.matched]
+  border = border_of(@borders, candidate.matched)
   Candidate { at: candidate.at + candidate.matched - border, matched: border }
 }
 
