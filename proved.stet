@@ -3,6 +3,8 @@
 // The reader's own claims are about the bytes that it has seen so far. This one is about the whole
 // input, and doesn't mention chunks or partial matches, so it shows that chunking doesn't matter.
 
+part laws/limits
+
 import cost
 import ./delimited { Reader, TooLong, Whole }
 import ./src/rules { is_body, is_longest_match, may_occur }
@@ -43,41 +45,6 @@ pub fn read_section(edit reader: Reader, input: [u8], chunk_sizes: [Size]) -> Se
       }
     }
   }
-}
-
-pub type Call = push(List<u8>) | finish | next_piece | next_whole(Size)
-
-// While the reader expects the same delimiters, any calls in any order take linear time. The limit
-// doesn't depend on how long the delimiters are.
-pub fn make_calls(edit reader: Reader, calls: [Call]) {
-  spec steps_per_item = 200 * ((old reader).any_of().size + 1)
-
-  claim cost.steps() <= steps_per_item * ((old reader).bytes_kept() + items_in(calls))
-
-  for index, call in calls {
-    invariant reader.any_of() == (old reader).any_of()
-    invariant cost.steps() + reader.work_left()
-      <= (old reader).work_left() + steps_per_item * items_in(calls[..index])
-
-    match call {
-      :push(chunk) => if not reader.is_finished { reader.push(chunk) }
-      :finish => reader.finish()
-      :next_piece => _ = reader.next_piece()
-      :next_whole(max_size) => _ = reader.next_whole(max_size) catch TooLong(_) { continue }
-    }
-  }
-}
-
-// Counts the calls, and the bytes that they push.
-spec fn items_in(calls: [Call]) -> Int {
-  calls.sum(call => if call is :push(chunk) { 1 + chunk.size } else { 1 })
-}
-
-// With no `max_size`, no section is too long.
-pub fn next_whole_with_no_limit(edit reader: Reader) -> Whole {
-  claim succeeds
-
-  reader.next_whole()
 }
 
 // The reader's unread bytes are the input from `start` to `end`, and it wasn't finished too soon.
