@@ -1,9 +1,14 @@
-// The law is only about calls that return, so this shows that they do.
-test "the law's function reads a line in chunks of any size" {
-  sizes = List.filled(9, Size(each(0..9)))
-  var reader = Reader()
-  expect read_section(edit reader, "a\rb\r\nc", sizes)
-    == Section { body: "a\rb", delimiter: some("\r\n") }
-  reader = Reader()
-  expect read_section(edit reader, "a\r", sizes) == Section { body: "a\r", delimiter: none }
+// These run the laws' functions on real input, to show that the laws mean what they seem to.
+
+test "a line is read in pieces, in chunks of any size" {
+  var stream = Stream("a\rb\r\na\r", List.filled(9, Size(each(0..9))))
+  expect stream.read_in_pieces() == Section { body: "a\rb", delimiter: some("\r\n") }
+  expect stream.read_in_pieces() == Section { body: "a\r", delimiter: none }
+}
+
+test "a count is read in pieces, and then starts afresh" {
+  var stream = Stream("a\nbcd", List.filled(9, Size(each(0..9))))
+  stream.reader.expect_count(3)
+  expect stream.read_in_pieces() == Section { body: "a\nb", delimiter: some("") }
+  expect stream.read_in_pieces() == Section { body: "cd", delimiter: none }
 }

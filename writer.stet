@@ -19,11 +19,13 @@ pub fn choose_boundary(parts: [[u8]]) -> Text {
   claim every part in parts { not part.contains(result) }
   claim every part in parts { never_matches_early(result.bytes, part) }
 
+  // A word that's longer than every part is in none of them, so the search has to end.
+  longest = parts.max_by(part => part.size)?.size else 0
   var boundary: Text = stem
-  while parts.any(part => part.contains(boundary)) {
+  while boundary.size <= longest and parts.any(part => part.contains(boundary)) {
     invariant boundary.size > 0 and boundary[0] == 'B'
     invariant every at in 1..boundary.size { boundary[at] != 'B' }
-    decreases parts.sum(part => part.size) - boundary.size
+    decreases longest - boundary.size
 
     boundary.push(rarest_next_digit(parts, boundary))
   }
@@ -42,7 +44,10 @@ fn rarest_next_digit(parts: [[u8]], prefix: [u8]) -> Ascii {
     var rest = part
     while rest.find_bytes(prefix) is some(at) {
       rest = rest[at + prefix.size..]
-      if rest.first() is some(next) and next.is_digit() { counts[next - '0'] += 1 }
+      if rest.first() is some(next) and next.is_digit() {
+        // The counts only rank the digits, and any digit is safe, so a count can stop at its limit.
+        counts[next - '0'] = counts[next - '0'].saturating_add(1)
+      }
     }
   }
 
