@@ -66,10 +66,15 @@ spec fn Stream.position(self) -> Int { @fed - @reader.unread().size }
 // How many bytes of a counted body are still to come.
 spec fn Stream.count_left(self) -> Int? { @reader.countdown()?.left }
 
+// The stream stands at the start of `section`.
+spec fn Stream.is_before(self, section: Section) -> Bool {
+  section.is_right(@reader.any_of(), @count_left(), @input, @position())
+}
+
 // Reading `section` took the stream from `before` to here. The section is right, the reader stands
 // just after it, and a count that was completed starts afresh.
 spec fn Stream.has_read(self, section: Section, before: Stream) -> Bool {
-  section.is_right(before.reader.any_of(), before.count_left(), @input, before.position())
+  before.is_before(section)
     and @position() == before.position() + section.size()
     and @is_like(before)
     and if @reader.countdown() is some(countdown) {
@@ -84,6 +89,11 @@ spec fn Stream.is_like(self, other: Stream) -> Bool {
     and @reader.countdown()?.count == other.reader.countdown()?.count
 }
 
+// Both stand at the same place in the same section, though one may have been given more input.
+spec fn Stream.is_level_with(self, other: Stream) -> Bool {
+  @is_like(other) and @position() == other.position() and @count_left() == other.count_left()
+}
+
 // The most times that the reader can still ask for input.
 fn Stream.feeds_left(self) -> Int {
   if @reader.is_finished { 0 } else if @fed == @input.size { 1 } else { @chunk_sizes.size + 2 }
@@ -91,8 +101,7 @@ fn Stream.feeds_left(self) -> Int {
 
 fn Stream.feed(edit self) {
   proved require not @reader.is_finished
-  claim @is_like(old self) and @position() == (old self).position()
-  claim @count_left() == (old self).count_left() and @feeds_left() < (old self).feeds_left()
+  claim @is_level_with(old self) and @feeds_left() < (old self).feeds_left()
 
   if @fed == @input.size { return @reader.finish() }
   end = min(@fed + (@chunk_sizes.pop() else @input.size), @input.size)
@@ -124,6 +133,43 @@ pub fn Stream.read_in_pieces(edit self) -> Section fails Stuck {
       }
       :end(delimiter) => return Section { body, delimiter }
       :input_ended => return Section { body, delimiter: none }
+      :needs_input => @feed()
+    }
+  }
+
+  fail Stuck {}
+}
+
+// The same with `next_whole`, which refuses a body exactly when it's longer than `max_size`.
+pub fn Stream.read_whole(edit self, max_size: Size) -> Section fails Stuck | TooLong {
+  spec any_of = (old self).reader.any_of()
+  spec start = (old self).position()
+
+  claim never fails Stuck
+  claim if succeeds { @has_read(result, old self) and result.body.size <= max_size }
+  claim if fails {
+    @is_level_with(old self) and every section: Section {
+      if @is_before(section) { section.body.size > max_size }
+    }
+  }
+
+  for calls in 0..@feeds_left() + 1 {
+    invariant @is_level_with(old self) and calls + @feeds_left() <= (old self).feeds_left()
+
+    proof if @reader.has_body_of(max_size + 1) {
+      body_stays_body(any_of, @input, start, @fed, max_size + 1, @reader.is_finished)
+    }
+
+    match @reader.next_whole(max_size) {
+      :section(body, delimiter) => {
+        proof body_stays_body(any_of, @input, start, @fed, body.size, @reader.is_finished)
+        return Section { body, delimiter }
+      }
+      :cut_off(body) => {
+        proof body_stays_body(any_of, @input, start, @fed, body.size, @reader.is_finished)
+        return Section { body, delimiter: none }
+      }
+      :input_ended => return Section { body: [], delimiter: none }
       :needs_input => @feed()
     }
   }

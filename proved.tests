@@ -12,3 +12,10 @@ test "a count is read in pieces, and then starts afresh" {
   expect stream.read_in_pieces() == Section { body: "a\nb", delimiter: some("") }
   expect stream.read_in_pieces() == Section { body: "cd", delimiter: none }
 }
+
+test "a section is read whole if it fits, in chunks of any size" {
+  var stream = Stream("a\rb\r\nlong", List.filled(9, Size(each(0..9))))
+  expect stream.read_whole(3) == Section { body: "a\rb", delimiter: some("\r\n") }
+  expect stream.read_whole(3) fails TooLong { max_size: 3 }
+  expect stream.read_whole(4) == Section { body: "long", delimiter: none }
+}
