@@ -5,10 +5,10 @@
 
 must only panic explicitly
 
-part laws/limits
+part laws/limits, laws/switching
 
 import cost
-import ./delimited { Reader, TooLong, Whole }
+import ./delimited { Delimiters, Reader, TooLong, Whole }
 import ./src/rules { is_body, is_longest_match, may_occur }
 
 // The delimiter is none if the input ended first.
@@ -78,7 +78,11 @@ spec fn Stream.has_read(self, section: Section, before: Stream) -> Bool {
     and @position() == before.position() + section.size()
     and @is_like(before)
     and if @reader.countdown() is some(countdown) {
-      if section.delimiter is none { countdown.left > 0 } else { countdown.left == countdown.count }
+      if section.delimiter is none {
+        before.count_left() == countdown.left + section.body.size
+      } else {
+        countdown.left == countdown.count
+      }
     }
 }
 

@@ -19,3 +19,22 @@ test "a section is read whole if it fits, in chunks of any size" {
   expect stream.read_whole(3) fails TooLong { max_size: 3 }
   expect stream.read_whole(4) == Section { body: "long", delimiter: none }
 }
+
+test "sections of every kind follow one another" {
+  max_size: Size? = each(none, 0, 9)
+  steps = [
+    Step { request: none, max_size },
+    Step { request: :count(2), max_size },
+    Step { request: none, max_size },
+    Step { request: :until(Delimiters(["-", "--"])), max_size },
+    Step { request: :line, max_size },
+  ]
+
+  expect read_sections("a\r\nb\n-de--f", List.filled(12, Size(each(1..4))), steps) == [
+    Section { body: "a", delimiter: some("\r\n") },
+    Section { body: "b\n", delimiter: some("") },
+    Section { body: "-d", delimiter: some("") },
+    Section { body: "e", delimiter: some("--") },
+    Section { body: "f", delimiter: none },
+  ]
+}
