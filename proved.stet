@@ -5,10 +5,10 @@
 
 must only panic explicitly
 
-part laws/limits, laws/switching
+part laws/limits, laws/round_trip, laws/switching
 
 import cost
-import ./delimited { Delimiters, Reader, TooLong, Whole }
+import ./delimited { Delimiters, Reader, TooLong, Whole, join, never_matches_early }
 import ./src/rules { is_body, is_longest_match, may_occur }
 
 // The delimiter is none if the input ended first.

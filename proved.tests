@@ -38,3 +38,9 @@ test "sections of every kind follow one another" {
     Section { body: "f", delimiter: none },
   ]
 }
+
+test "joined parts come back, even those that hold or begin a boundary" {
+  bodies =
+    join_and_split(["a Boundary", "", "Bound"], List.filled(40, Size(each(1, 7))), each(none, 5))
+  expect bodies == ["a Boundary", "", "Bound"]
+}
