@@ -41,17 +41,20 @@ pub spec fn Candidate.work_left(self, size: Int) -> Int { 20 * (2 * (size - @at)
 pub fn Pattern.new(bytes: [u8]) -> Pattern {
   require not bytes.is_empty()
   claim result.bytes == bytes
+  claim cost.steps() <= 4 * bytes.size
 
   var borders: List<Size> = [0, 0], border: Size = 0
   for n in 1..bytes.size {
     // Each border is found by searching the delimiter for itself, with the borders found so far.
     invariant borders.size == n + 1 and border == borders[n]
     invariant every m in 1..borders.size { is_longest_border(bytes, m, borders[m]) }
+    invariant cost.steps() + border <= 3 * n
 
     while border > 0 and bytes[n] != bytes[border] {
       decreases border
       invariant border < n and agrees(bytes, bytes, n - border, border)
       invariant every at in 1..n - border { not agrees(bytes, bytes, at, n + 1 - at) }
+      invariant cost.steps() + border <= 3 * n + 1
 
       proof slide_is_safe(bytes, bytes, n - border, border, borders[border])
       border = border_of(borders, border)
