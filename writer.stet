@@ -23,6 +23,7 @@ pub fn choose_boundary(parts: [[u8]]) -> Text {
   longest = parts.max_by(part => part.size)?.size else 0
   var boundary: Text = stem
   while boundary.size <= longest and parts.any(part => part.contains(boundary)) {
+    // The only B is the first letter, so the boundary can't overlap itself.
     invariant boundary.size > 0 and boundary[0] == 'B'
     invariant every at in 1..boundary.size { boundary[at] != 'B' }
     decreases longest - boundary.size

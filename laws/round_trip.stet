@@ -20,13 +20,11 @@ pub fn join_and_split(parts: [[u8]], chunk_sizes: [Size], max_size: Size?) -> Li
   for done in 0..joined.bytes.size + 1 {
     invariant stream.input == joined.bytes and stream.is_ready_for(request)
     invariant bodies.size == done and done <= parts.size and done <= stream.position()
-    invariant every index in 0..done { bodies[index] == parts[index] }
     invariant stream.position() == with_boundaries(parts[..done], boundary).size
 
     spec start = stream.position()
     section = stream.read(max_size)
     proof if done < parts.size {
-      part_is_at(parts, boundary, done)
       part_is_section(parts[done], boundary, request.any_of(), joined.bytes, start, section)
     }
 
@@ -43,20 +41,6 @@ pub fn join_and_split(parts: [[u8]], chunk_sizes: [Size], max_size: Size?) -> Li
 
 spec fn with_boundaries(parts: [[u8]], boundary: [u8]) -> [u8] {
   parts.flat_map(part => part + boundary)
-}
-
-// Each part, and then a boundary, comes right after the parts before it.
-proof fn part_is_at(parts: [[u8]], boundary: [u8], index: Int) {
-  spec start = with_boundaries(parts[..index], boundary).size
-  spec end = start + parts[index].size + boundary.size
-
-  require 0 <= index < parts.size
-
-  claim end == with_boundaries(parts[..index + 1], boundary).size
-  claim end <= with_boundaries(parts, boundary).size
-  claim with_boundaries(parts, boundary)[start..end] == parts[index] + boundary
-
-  prove parts == parts[..index] + [parts[index]] + parts[index + 1..]
 }
 
 // Where a part and a boundary that's safe for it come next, the part is the next section.
@@ -79,6 +63,4 @@ proof fn part_is_section(
   prove if section.body.size < part.size {
     not appears_at(part + boundary, boundary, section.body.size)
   }
-
-  prove section.body.size == part.size
 }

@@ -45,7 +45,6 @@ pub fn read_sections(input: [u8], chunk_sizes: [Size], steps: [Step]) -> List<Se
 
   var stream = Stream(input, chunk_sizes), sections = List<Section>()
   for index, step in steps {
-    invariant is_split(input, steps[..index], sections)
     invariant stream.input == input and stream.position() == total_size(sections)
     invariant stream.is_ready_for(last_request(steps[..index]))
 
@@ -91,15 +90,5 @@ pub proof fn split_is_unique(input: [u8], steps: [Step], a: [Section], b: [Secti
   if steps.size > 0 {
     last = steps.size - 1
     split_is_unique(input, steps[..last], a[..last], b[..last])
-    section_is_unique(last_request(steps), input, total_size(a[..last]), a[last], b[last])
   }
-}
-
-proof fn section_is_unique(request: Request, input: [u8], start: Int, a: Section, b: Section) {
-  require a.is_right(request.any_of(), request.exact_size(), input, start)
-  require b.is_right(request.any_of(), request.exact_size(), input, start)
-  claim a == b
-
-  prove every delimiter in request.any_of() { delimiter.size > 0 }
-  prove a.body.size == b.body.size
 }

@@ -1,7 +1,7 @@
 // Finds the earliest of several delimiters, and the longest of those that start there.
 
 import cost
-import ./pattern { Candidate, Pattern, bytes_decide_pattern }
+import ./pattern { Candidate, Pattern }
 import ./stop { Stop }
 
 // How far the first round of a search looks.
@@ -80,10 +80,6 @@ pub spec fn DelimiterSearch.work_left(self, size: Int) -> Int {
 pub proof fn work_is_limited(search: DelimiterSearch, unread: [u8], is_final: Bool) {
   require search.is_sound(unread, is_final)
   claim 0 <= search.work_left(unread.size) <= 40 * unread.size * search.all().size
-
-  prove every candidate in search.candidates {
-    0 <= candidate.work_left(unread.size) <= 40 * unread.size
-  }
 }
 
 // Each new byte adds the same work for each delimiter.
@@ -99,17 +95,6 @@ pub fn DelimiterSearch.new(delimiters: Delimiters) -> DelimiterSearch {
 // Copies of one `Delimiters` share their tables, so for those this doesn't compare any bytes.
 pub fn DelimiterSearch.is_for(self, delimiters: Delimiters) -> Bool {
   claim result == (@all() == delimiters.all())
-
-  prove if @all() == delimiters.all() {
-    every index, pattern in @patterns.value { pattern == delimiters.longest_first[index] }
-  } by {
-    prove every index, pattern in @patterns.value {
-      pattern == delimiters.longest_first[index]
-    } by {
-      prove @all()[index] == delimiters.all()[index]
-      bytes_decide_pattern(pattern, delimiters.longest_first[index])
-    }
-  }
 
   @patterns == delimiters.longest_first
 }

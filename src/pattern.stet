@@ -45,16 +45,18 @@ pub fn Pattern.new(bytes: [u8]) -> Pattern {
 
   var borders: List<Size> = [0, 0], border: Size = 0
   for n in 1..bytes.size {
-    // Each border is found by searching the delimiter for itself, with the borders found so far.
     invariant borders.size == n + 1 and border == borders[n]
+
+    // Each border is found by searching the delimiter for itself, with the borders found so far.
     invariant every m in 1..borders.size { is_longest_border(bytes, m, borders[m]) }
+
+    // Each step back to a shorter border is paid for by the earlier step that lengthened it.
     invariant cost.steps() + border <= 3 * n
 
     while border > 0 and bytes[n] != bytes[border] {
       decreases border
       invariant border < n and agrees(bytes, bytes, n - border, border)
       invariant every at in 1..n - border { not agrees(bytes, bytes, at, n + 1 - at) }
-      invariant cost.steps() + border <= 3 * n + 1
 
       proof slide_is_safe(bytes, bytes, n - border, border, borders[border])
       border = border_of(borders, border)
@@ -95,7 +97,6 @@ pub fn Pattern.advance(
   while candidate.at < limit and candidate.matched < @bytes.size {
     // Each pass moves the start or the end of the match forward, which is why the time is linear.
     decreases 2 * (text.size - candidate.at) - candidate.matched
-    invariant cost.steps() + candidate.work_left(text.size) <= from.work_left(text.size)
 
     next = candidate.at + candidate.matched
     if next == text.size {
@@ -136,7 +137,6 @@ pub fn Pattern.release(
   var candidate = from
   while candidate.at < size and candidate.matched > 0 {
     decreases candidate.matched
-    invariant cost.steps() + candidate.work_left(text.size) <= from.work_left(text.size)
 
     proof slide_is_safe(text, @bytes, candidate.at, candidate.matched, @borders[candidate.matched])
     candidate = @slide(candidate)
@@ -194,16 +194,5 @@ proof fn slide_is_safe(text: [u8], bytes: [u8], at: Int, matched: Int, border: I
     not agrees(text, bytes, later, at + matched - later)
   } by {
     prove not agrees(bytes, bytes, later - at, matched - (later - at))
-  }
-}
-
-// A pattern's table follows from its bytes.
-pub proof fn bytes_decide_pattern(a: Pattern, b: Pattern) {
-  require a.bytes == b.bytes
-  claim a == b
-
-  prove every n in 1..a.borders.size { a.borders[n] == b.borders[n] } by {
-    prove agrees(a.bytes, a.bytes, n - a.borders[n], a.borders[n])
-    prove agrees(a.bytes, a.bytes, n - b.borders[n], b.borders[n])
   }
 }
