@@ -12,7 +12,8 @@
 4. A counted body has exactly the bytes that I asked for, whatever they are.
 5. I get body bytes as soon as they're certain. Only a tail that might begin a delimiter is held back.
 6. A chosen boundary never matches early, whether inside a part or across the end of one.
-7. While I keep expecting the same delimiters, no input, however it's chunked, makes the reader search the same bytes over and over.
+7. While I keep expecting the same delimiters, no input, however it's chunked, makes the reader search the same bytes over and over. That holds even if I name them again before each section.
+8. If I take out what's ready after each push, reading in pieces doesn't take more memory as the input grows.
 
 ## Other rules
 - An `expect_` call in the middle of a section abandons it. What was held back belongs to the new section.

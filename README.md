@@ -56,19 +56,35 @@ Build a `Delimiters` once and reuse it. It fails if a delimiter is empty. A matc
 A boundary is predictable, and is only safe for the parts that it was chosen for. If you write headers or anything else between boundaries, make them part of the parts.
 
 ## Speed
-Time is linear in the input for each delimiter, whatever the delimiter's length and however the input is chunked. The exception is that a switch to other delimiters starts a new search, which looks at the unread bytes again. Each delimiter is sought separately, which suits a handful and not thousands. If you take out what's ready after each push, `next_piece` needs memory for about a chunk and the longest delimiter.
+Time is linear in the input for each delimiter, whatever the delimiter's length and however the input is chunked. The exception is that a switch to another kind of section, or to other delimiters, starts a new search, which looks at the bytes ahead again. Each delimiter is sought separately, which suits a handful and not thousands. If you take out what's ready after each push, `next_piece` needs memory for about the largest chunk and the longest delimiter.
 
-On one core, test/large.stet passed counted bodies at 40 GB/s, parts with two MIME delimiters at 9 GB/s or more, and 40-byte lines at 1.7 GB/s. Its slowest hostile input, where every byte is a section, ran at 33 MB/s.
+On one core, test/large.stet passed counted bodies at 24 GB/s, parts with two MIME delimiters at 6 GB/s or more, and 40-byte lines at 1 GB/s. Its slowest hostile input, where every byte is a section, ran at 15 MB/s.
 
 ## What's proved
+Of each call (delimited.stet and writer.stet):
 - The pieces and delimiters returned, followed by `unread()`, are exactly the bytes that were pushed.
-- A line or a delimited body ends at the earliest delimiter in the whole input, and at the longest one there, however the input was chunked (proved.stet).
 - `next_piece` releases every byte that's certain to be body. When it asks for input, it's holding nothing, or else a tail that more bytes could turn into a delimiter.
-- A counted body ends after exactly its count of bytes.
-- `next_whole` fails exactly when more than `max_size` bytes are certain to be body, and then releases nothing.
+- `next_whole` fails exactly when more than `max_size` bytes are certain to be body, and then releases nothing. With no `max_size`, it never fails.
+- Released bytes don't pile up. After a `push`, the reader keeps at most that chunk and twice the bytes that were unread, and no other call adds to them.
 - A chosen boundary is in none of the parts. Written after a part, it has no match that starts inside that part, even across its end. `join` writes each part and then the boundary.
-- `next_piece`, `next_whole`, `Delimiters` and `choose_boundary` always come to an end, and no index is ever out of range.
+- `next_piece`, `next_whole`, `Delimiters` and `choose_boundary` always come to an end. No index is ever out of range, and no arithmetic overflows.
 
-A `push` after `finish()`, and a negative count or `max_size`, are checked at run time, and panic.
+Of many calls together (proved.stet and laws/):
+- Any mix of lines, counted bodies and delimited parts is split in the one right way, however the input is chunked, and whether each section is read whole or in pieces. A section starts just where the last one ended. It has exactly its count of bytes, or ends at the earliest delimiter and the longest one there, or is reported as cut off by the end of the input.
+- A section that's read whole is refused exactly when its body is longer than `max_size`, and can then be read in pieces.
+- A `Reader` that reads up to the boundary gives back exactly the parts that `join` wrote, in any chunks.
+- While a reader expects the same delimiters, any series of `push`, `finish`, `next_piece` and `next_whole` calls takes linear time. That's at most 200 × (delimiters + 1) steps for each call and each byte, where a line has two delimiters and a count has none. Calling `expect_line` or `expect_until` again for the same delimiters, in the same order, leaves the search as it was.
 
-These are only tested: that time is linear and memory stays small, that a boundary is short, that joined parts are read back by a `Reader`, and that a boundary is still safe with MIME's `\r\n--` before it. The reader is also compared with a plain version, on random mixes of sections and chunks, and on every short input for every pair of short delimiters.
+Where the proofs stop:
+- The laws about sections are proved of a caller who pushes when the reader asks, and switches between sections. One who pushes ahead, or abandons a section, has the claims on each call.
+- Time is counted in the steps of Stet's model, which are roughly loop iterations. The time of the `expect_` calls and of the writer isn't counted.
+- Memory is counted as bytes of input, which leaves out a list's spare room and the delimiters' tables.
+
+A `push` after `finish()`, and a negative count or `max_size`, are checked at run time, and panic. `stet add` has no unproved guard or loop to warn of, which test/add.sh checks.
+
+## What's only tested
+- Real time and memory. test/large.stet stops and names a hostile input that takes 20 seconds, or a stream of 512 MB that takes 2 MB of memory.
+- That switching after each field of a large chunk stays fast, as do naming the same delimiters again and the writer.
+- That a boundary is short, and is still safe with MIME's `\r\n--` before it.
+
+The reader is also compared with a plain version, on random mixes of sections and chunks, and on every short input for every pair of short delimiters.

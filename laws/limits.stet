@@ -30,7 +30,7 @@ spec fn items_in(calls: [Call]) -> Int {
   calls.sum(call => if call is :push(chunk) { 1 + chunk.size } else { 1 })
 }
 
-// With no `max_size`, no section is too long.
+// With no `max_size`, no section is too long. `next_whole`'s own claims say what it returns.
 pub fn next_whole_with_no_limit(edit reader: Reader) -> Whole {
   claim succeeds
 
