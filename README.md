@@ -66,6 +66,7 @@ Of each call (delimited.stet and writer.stet):
 - `next_piece` releases every byte that's certain to be body. When it asks for input, it's holding nothing, or else a tail that more bytes could turn into a delimiter.
 - `next_whole` fails exactly when more than `max_size` bytes are certain to be body, and then releases nothing. With no `max_size`, it never fails.
 - Released bytes don't pile up. After a `push`, the reader keeps at most that chunk and twice the bytes that were unread, and no other call adds to them.
+- A search never loses its place in the input, unless you switch to something else. Calling `expect_line` or `expect_until` again for the same delimiters, in the same order, leaves it as it was.
 - A chosen boundary is in none of the parts. Written after a part, it has no match that starts inside that part, even across its end. `join` writes each part and then the boundary.
 - `next_piece`, `next_whole`, `Delimiters` and `choose_boundary` always come to an end. No index is ever out of range, and no arithmetic overflows.
 
@@ -73,17 +74,17 @@ Of many calls together (proved.stet and laws/):
 - Any mix of lines, counted bodies and delimited parts is split in the one right way, however the input is chunked, and whether each section is read whole or in pieces. A section starts just where the last one ended. It has exactly its count of bytes, or ends at the earliest delimiter and the longest one there, or is reported as cut off by the end of the input.
 - A section that's read whole is refused exactly when its body is longer than `max_size`, and can then be read in pieces.
 - A `Reader` that reads up to the boundary gives back exactly the parts that `join` wrote, in any chunks.
-- While a reader expects the same delimiters, any series of `push`, `finish`, `next_piece` and `next_whole` calls takes linear time. That's at most 200 × (delimiters + 1) steps for each call and each byte, where a line has two delimiters and a count has none. Calling `expect_line` or `expect_until` again for the same delimiters, in the same order, leaves the search as it was.
 
 Where the proofs stop:
 - The laws about sections are proved of a caller who pushes when the reader asks, and switches between sections. One who pushes ahead, or abandons a section, has the claims on each call.
-- Time is counted in the steps of Stet's model, which are roughly loop iterations. The time of the `expect_` calls and of the writer isn't counted.
+- No proof counts time. A search that kept its place and still read earlier bytes again would be left to the tests.
 - Memory is counted as bytes of input, which leaves out a list's spare room and the delimiters' tables.
 
 A `push` after `finish()`, and a negative count or `max_size`, are checked at run time, and panic. `stet add` has no unproved guard or loop to warn of, which test/add.sh checks.
 
 ## What's only tested
-- Real time and memory. test/large.stet stops and names a hostile input that takes 20 seconds, or a stream of 512 MB that takes 2 MB of memory.
+- That searched bytes aren't read again. A test plants a delimiter among them, and expects it to go unnoticed.
+- That time is linear, and that real memory stays small. test/large.stet stops and names a hostile input that takes 20 seconds, or a stream of 512 MB that takes 2 MB of memory.
 - That switching after each field of a large chunk stays fast, as do naming the same delimiters again and the writer.
 - That a boundary is short, and is still safe with MIME's `\r\n--` before it.
 

@@ -6,10 +6,9 @@ must only panic explicitly
 
 part promises, writer
 
-import cost
 import system
 import ./src/count { Countdown }
-import ./src/delimiters { DelimiterSearch, work_grows, work_is_limited }
+import ./src/delimiters { DelimiterSearch }
 import ./src/line { LineSearch, line_endings }
 import ./src/rules { is_body, is_longest_match, is_undecided }
 import ./src/search { Search }
@@ -29,6 +28,7 @@ pub type Reader {
 } where start <= buffer.size
   claim @search.is_sound(@buffer[@start..], @is_finished)
   claim every pub method except [push] { @bytes_kept() <= (old self).bytes_kept() }
+  claim every pub method except [expect_line, expect_count, expect_until] { @has_kept_up(old self) }
 
 // What `next_piece` returns.
 pub type Piece =
@@ -67,15 +67,15 @@ pub fn Reader.push(edit self, chunk: [u8]) {
 
   // Released bytes don't pile up, whatever the chunks' sizes.
   claim @bytes_kept() <= 2 * (old self).unread().size + chunk.size
-  claim cost.steps() + @work_left() <= (old self).work_left() + @work_per_item() * (chunk.size + 1)
 
-  // Waiting until half of the buffer is spent means that no more bytes are moved than released.
+  // Making room never moves more bytes than were released.
+  claim @start == old @start or (old self).unread().size <= old @start
+
   if @start >= @buffer.size - @start {
     spent = replace(edit @start, 0)
     @buffer.remove_range(0, spent)
   }
 
-  proof if @search is :until(search) { work_grows(search, @unread().size, chunk.size) }
   @buffer.extend(chunk)
 }
 
@@ -83,7 +83,6 @@ pub fn Reader.push(edit self, chunk: [u8]) {
 pub fn Reader.finish(edit self) {
   claim @unread() == (old self).unread() and @is_finished
   claim @any_of() == (old self).any_of() and @countdown() == (old self).countdown()
-  claim @work_left() == (old self).work_left()
 
   @is_finished = true
 }
@@ -128,7 +127,6 @@ pub fn Reader.next_piece(edit self) -> Piece {
   spec unread = (old self).unread()
 
   claim terminates
-  claim cost.steps() + @work_left() <= (old self).work_left() + @work_per_item()
   claim result.released() + @unread() == unread and @has_settings_of(old self)
   claim if (old self).countdown() is some(before) {
     @countdown() is some(after) and result.is_right_count(before, after, unread, @is_finished)
@@ -151,7 +149,6 @@ pub fn Reader.next_whole(edit self, max_size: Size = system.default_decode_limit
   spec unread = (old self).unread()
 
   claim terminates
-  claim cost.steps() + @work_left() <= (old self).work_left() + @work_per_item()
   claim fails == (old self).has_body_of(max_size + 1)
   claim if fails {
     @unread() == unread and @countdown() == (old self).countdown()
@@ -188,7 +185,7 @@ fn Reader.release(edit self, size: Size, ends_section: Bool) -> List<u8> {
       and after.left == if ends_section { before.count } else { before.left - size }
   }
 
-  claim cost.steps() + @work_left() <= (old self).work_left() + @any_of().size + 1
+  claim @has_kept_up(old self)
 
   @search.release(size, ends_section, proof_only(@unread()), proof_only(@is_finished))
 

@@ -176,6 +176,25 @@ test "expecting a line again keeps what the search has learned" {
   expect reader.search == searched
 }
 
+// Writes over unread bytes behind the search's back. Only a second search of them could notice.
+fn Reader.plant(edit self, bytes: [u8]) {
+  for index, byte in bytes { @buffer[@start + index] = byte }
+}
+
+test "bytes that have been searched aren't searched again" {
+  delimiter = each("\n", "--end", "-a-long-delimiter-")
+  body = "x".repeat(each(40, 1000))
+  var reader = reader_of(delimiter + body)
+  if delimiter != "\n" { reader.expect_until(Delimiters([delimiter, "never"])) }
+  expect reader.next_whole() == :section("", delimiter.bytes)
+  expect reader.next_whole() == :needs_input
+  reader.plant(delimiter)
+  reader.push("y")
+  expect reader.next_whole() == :needs_input
+  reader.push(delimiter)
+  expect reader.next_whole() is :section(found, _) and found.size == body.size + 1
+}
+
 test "with no delimiters, everything passes through" {
   var reader = reader_until([], "a\n")
   expect reader.next_piece() == :bytes("a\n")

@@ -30,18 +30,10 @@ pub spec fn Reader.expects_until(self, any_of: Delimiters) -> Bool {
 // How many bytes of the input are in the reader's memory, whether or not they've been released.
 pub spec fn Reader.bytes_kept(self) -> Int { @buffer.size }
 
-// The most steps that the bytes in the reader can still take, so long as it expects the same
-// delimiters. Each is searched once, copied out once, and later makes room for a `push`.
-pub spec fn Reader.work_left(self) -> Int {
-  claim 0 <= result <= @work_per_item() * @bytes_kept() by {
-    if @search is :until(search) { work_is_limited(search, @unread(), @is_finished) }
-  }
-
-  @search.work_left(@unread().size) + 2 * @unread().size + @start
+// No search has lost its place in the input since `earlier`. A `push` releases nothing.
+pub spec fn Reader.has_kept_up(self, earlier: Reader) -> Bool {
+  @search.has_kept_up(earlier.search, max(earlier.unread().size - @unread().size, 0))
 }
-
-// The most steps that a byte adds to `work_left`, and that a call takes besides.
-pub spec fn Reader.work_per_item(self) -> Int { 100 * (@any_of().size + 1) }
 
 // The size of a counted body, and how much of it is still to be released.
 internal spec fn Reader.countdown(self) -> Countdown? { @search.countdown() }

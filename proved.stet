@@ -7,7 +7,6 @@ must only panic explicitly
 
 part laws/limits, laws/round_trip, laws/switching
 
-import cost
 import ./delimited { Delimiters, Reader, TooLong, Whole, join, never_matches_early }
 import ./src/rules { is_body, is_longest_match, may_occur }
 

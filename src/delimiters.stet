@@ -1,14 +1,10 @@
 // Finds the earliest of several delimiters, and the longest of those that start there.
 
-import cost
 import ./pattern { Candidate, Pattern }
 import ./stop { Stop }
 
 // How far the first round of a search looks.
 const first_horizon = 256
-
-// After this many rounds, the horizon has passed the end of the largest list that there can be.
-const most_rounds = 41
 
 // A set of delimiters that's ready to search for. Copies share their tables, so build it once, and
 // use it for any number of sections and readers.
@@ -72,19 +68,11 @@ pub spec fn DelimiterSearch.is_sound(self, unread: [u8], is_final: Bool) -> Bool
   }
 }
 
-// The most steps that searching the rest of `size` unread bytes can take.
-pub spec fn DelimiterSearch.work_left(self, size: Int) -> Int {
-  @candidates.sum(candidate => candidate.work_left(size))
-}
-
-pub proof fn work_is_limited(search: DelimiterSearch, unread: [u8], is_final: Bool) {
-  require search.is_sound(unread, is_final)
-  claim 0 <= search.work_left(unread.size) <= 40 * unread.size * search.all().size
-}
-
-// Each new byte adds the same work for each delimiter.
-pub proof fn work_grows(search: DelimiterSearch, size: Int, more: Int) {
-  claim search.work_left(size + more) == search.work_left(size) + 40 * more * search.all().size
+// Each candidate is at least as far on as it was, before `released` bytes left the front.
+pub spec fn DelimiterSearch.has_kept_up(self, earlier: DelimiterSearch, released: Int) -> Bool {
+  @candidates.size == earlier.candidates.size and every index, candidate in @candidates {
+    candidate.has_kept_up(earlier.candidates[index], released)
+  }
 }
 
 pub fn DelimiterSearch.new(delimiters: Delimiters) -> DelimiterSearch {
@@ -104,23 +92,17 @@ pub fn DelimiterSearch.find(edit self, unread: [u8], is_final: Bool) -> Stop {
   proved require @is_sound(unread, is_final)
   claim @is_sound(unread, is_final) and @all() == (old self).all()
   claim result.is_right(@all(), unread, is_final)
-  claim cost.steps() + @work_left(unread.size)
-    <= (old self).work_left(unread.size) + most_rounds * (2 * @all().size + 1)
+  claim @has_kept_up(old self, 0)
 
   // The horizon doubles in each round. If a rare delimiter were sought to the end of a large chunk
   // at once, that work would be thrown away each time that the caller switched to another section.
   var horizon = min(first_horizon, unread.size)
-  spec var rounds = 0
   loop {
     decreases unread.size - horizon
-    invariant 0 <= rounds < most_rounds and horizon >= min(first_horizon << rounds, unread.size)
-    invariant cost.steps() + @work_left(unread.size)
-      <= (old self).work_left(unread.size) + rounds * (2 * @all().size + 1)
 
     stop = @find_before(horizon, unread, is_final)
     if stop.body < horizon or stop.body >= unread.size { return stop }
     horizon = min(2 * stop.body, unread.size)
-    spec rounds += 1
   }
 }
 
@@ -132,8 +114,7 @@ fn DelimiterSearch.find_before(edit self, horizon: Size, unread: [u8], is_final:
     result.is_right(@all(), unread, is_final)
   }
 
-  claim cost.steps() + @work_left(unread.size)
-    <= (old self).work_left(unread.size) + 2 * @all().size
+  claim @has_kept_up(old self, 0)
 
   var stop = Stop { body: unread.size }
   spec var best = 0
@@ -153,9 +134,6 @@ fn DelimiterSearch.find_before(edit self, horizon: Size, unread: [u8], is_final:
               or (not is_final and stop.body + @candidates[best].matched == unread.size))
         }
     }
-
-    invariant cost.steps() + @work_left(unread.size)
-      <= (old self).work_left(unread.size) + 2 * index
 
     candidate = pattern.advance(@candidates[index], unread, is_final, min(horizon, stop.body))
     @candidates[index] = candidate
@@ -181,15 +159,9 @@ pub fn DelimiterSearch.release(
 ) {
   proved require @is_sound(unread, is_final) and size <= unread.size <= Size.largest()
   claim @is_sound(unread[size..], is_final) and @all() == (old self).all()
-  claim cost.steps() + @work_left(unread.size - size)
-    <= (old self).work_left(unread.size) + @all().size
+  claim @has_kept_up(old self, size)
 
   for index, pattern in @patterns.value {
-    invariant cost.steps()
-        + @candidates[..index].sum(candidate => candidate.work_left(unread.size - size))
-        + @candidates[index..].sum(candidate => candidate.work_left(unread.size))
-      <= (old self).work_left(unread.size) + index
-
     @candidates[index] = pattern.release(@candidates[index], size, unread, is_final)
   }
 }

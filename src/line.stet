@@ -1,6 +1,5 @@
 // Finds the end of a line, which is LF or CR LF.
 
-import cost
 import ./stop { Stop }
 
 // The first `checked` unread bytes have no LF, so a long line in small chunks is searched only
@@ -9,20 +8,28 @@ pub type LineSearch { checked: Size }
 
 pub spec fn line_endings() -> [List<u8>] { [['\r', '\n'], ['\n']] }
 
+pub spec fn LineSearch.is_within(self, unread: [u8]) -> Bool { @checked <= unread.size }
+
 pub spec fn LineSearch.is_sound(self, unread: [u8]) -> Bool {
-  @checked <= unread.size and every at in 0..@checked { unread[at] != '\n' }
+  @is_within(unread) and every at in 0..@checked { unread[at] != '\n' }
 }
 
-// The most steps that searching the rest of `size` unread bytes can take.
-pub spec fn LineSearch.work_left(self, size: Int) -> Int { size - @checked }
+// The search is at least as far on as it was, before `released` bytes left the front.
+pub spec fn LineSearch.has_kept_up(self, earlier: LineSearch, released: Int) -> Bool {
+  @checked + released >= earlier.checked
+}
 
 pub fn LineSearch.new() -> LineSearch { LineSearch { checked: 0 } }
 
 // `is_final` says that no more bytes will follow `unread`.
 pub fn LineSearch.find(edit self, unread: [u8], is_final: Bool) -> Stop {
-  proved require @is_sound(unread)
-  claim @is_sound(unread) and result.is_right(line_endings(), unread, is_final)
-  claim cost.steps() + @work_left(unread.size) <= (old self).work_left(unread.size)
+  proved require @is_within(unread)
+  claim if (old self).is_sound(unread) {
+    @is_sound(unread) and result.is_right(line_endings(), unread, is_final)
+  }
+
+  // This holds whatever the checked bytes are, so it's false of a search that starts at the front.
+  claim @has_kept_up(old self, 0)
 
   @checked += unread[@checked..].find_or_end('\n')
   follows_return = @checked > 0 and unread[@checked - 1] == '\r'

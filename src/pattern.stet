@@ -1,7 +1,6 @@
 // Searches a growing text for one delimiter, by the Knuth-Morris-Pratt method. No byte is searched
 // twice, however long the delimiter is and however the text arrives.
 
-import cost
 import ./rules { agrees, may_occur }
 
 // How much of a delimiter's front is used to skip ahead with vector instructions. A few bytes rule
@@ -34,14 +33,14 @@ pub spec fn Candidate.is_sound(self, delimiter: [u8], text: [u8], is_final: Bool
     and every at in 0..@at { not may_occur(text, delimiter, at, is_final) }
 }
 
-// The most steps that searching the rest of a text of `size` bytes can take. Each pass of a search
-// takes up to 20, and moves the start or the end of the match forward.
-pub spec fn Candidate.work_left(self, size: Int) -> Int { 20 * (2 * (size - @at) - @matched) }
+// Neither end of the match has moved back, though `released` bytes have left the text's front.
+pub spec fn Candidate.has_kept_up(self, earlier: Candidate, released: Int) -> Bool {
+  @at + released >= earlier.at and @at + @matched + released >= earlier.at + earlier.matched
+}
 
 pub fn Pattern.new(bytes: [u8]) -> Pattern {
   require not bytes.is_empty()
   claim result.bytes == bytes
-  claim cost.steps() <= 4 * bytes.size
 
   var borders: List<Size> = [0, 0], border: Size = 0
   for n in 1..bytes.size {
@@ -49,9 +48,6 @@ pub fn Pattern.new(bytes: [u8]) -> Pattern {
 
     // Each border is found by searching the delimiter for itself, with the borders found so far.
     invariant every m in 1..borders.size { is_longest_border(bytes, m, borders[m]) }
-
-    // Each step back to a shorter border is paid for by the earlier step that lengthened it.
-    invariant cost.steps() + border <= 3 * n
 
     while border > 0 and bytes[n] != bytes[border] {
       decreases border
@@ -69,7 +65,7 @@ pub fn Pattern.new(bytes: [u8]) -> Pattern {
   Pattern { bytes, borders }
 }
 
-// `stet add` doesn't prove claims, so this `require` is what shows it that each loop here ends.
+// `stet add` doesn't use claims to see that a loop ends, so this `require` shows it that they do.
 fn border_of(borders: [Size], n: Size) -> Size {
   require n < borders.size and borders[n] < n
 
@@ -91,7 +87,7 @@ pub fn Pattern.advance(
   claim result.at >= limit
     or result.matched == @bytes.size
     or (not is_final and result.at + result.matched == text.size)
-  claim cost.steps() + result.work_left(text.size) <= from.work_left(text.size) + 1
+  claim result.has_kept_up(from, 0)
 
   var candidate = from
   while candidate.at < limit and candidate.matched < @bytes.size {
@@ -132,7 +128,7 @@ pub fn Pattern.release(
 ) -> Candidate {
   proved require size <= text.size <= Size.largest() and from.is_sound(@bytes, text, is_final)
   claim result.is_sound(@bytes, text[size..], is_final)
-  claim cost.steps() + result.work_left(text.size - size) <= from.work_left(text.size)
+  claim result.has_kept_up(from, size)
 
   var candidate = from
   while candidate.at < size and candidate.matched > 0 {
@@ -165,7 +161,6 @@ fn Pattern.skip(self, text: [u8], from: Size, limit: Size) -> Candidate {
   proved require from <= limit <= text.size
   claim agrees(text, @bytes, result.at, result.matched) and result.at >= from
   claim every at in from..result.at { not may_occur(text, @bytes, at, false) }
-  claim cost.steps() <= 4 * (result.at - from + lead_size + 1)
 
   lead = @bytes.first_items(lead_size)
   end = min(limit + lead.size - 1, text.size)

@@ -1,6 +1,5 @@
 // The search for the end of the current section, whichever kind it is.
 
-import cost
 import ./count { Countdown }
 import ./delimiters { DelimiterSearch }
 import ./line { LineSearch, line_endings }
@@ -30,12 +29,12 @@ pub spec fn Search.is_sound(self, unread: [u8], is_final: Bool) -> Bool {
   }
 }
 
-// The most steps that searching the rest of `size` unread bytes can take.
-pub spec fn Search.work_left(self, size: Int) -> Int {
+// The search is at least as far on as it was, before `released` bytes left the front.
+pub spec fn Search.has_kept_up(self, earlier: Search, released: Int) -> Bool {
   match self {
-    :line(search) => search.work_left(size)
-    :count(_) => 0
-    :until(search) => search.work_left(size)
+    :line(search) => earlier is :line(before) and search.has_kept_up(before, released)
+    :count(_) => earlier is :count(_)
+    :until(search) => earlier is :until(before) and search.has_kept_up(before, released)
   }
 }
 
@@ -51,8 +50,7 @@ pub fn Search.find(edit self, unread: [u8], is_final: Bool) -> Stop {
     result.is_right(@delimiters(), unread, is_final)
   }
 
-  claim cost.steps() + @work_left(unread.size)
-    <= (old self).work_left(unread.size) + 82 * @delimiters().size + 41
+  claim @has_kept_up(old self, 0)
 
   match edit self {
     :line(search) => search.find(unread, is_final)
@@ -73,8 +71,7 @@ pub fn Search.release(
   proved require @is_sound(unread, is_final) and size <= unread.size <= Size.largest()
   proved require if @countdown() is some(countdown) { size <= countdown.left }
   claim @is_sound(unread[size..], is_final) and @delimiters() == (old self).delimiters()
-  claim cost.steps() + @work_left(unread.size - size)
-    <= (old self).work_left(unread.size) + @delimiters().size
+  claim @has_kept_up(old self, size)
 
   match edit self {
     :line(search) => search.release(size)

@@ -191,7 +191,7 @@ fn check_small_memory() {
 fn check_hostile_inputs() {
   size = 4 * megabyte
   run = "a".repeat(megabyte)
-  near_miss = Delimiters([run + "b"])
+  near_miss = run + "b"
   check_within(
     linear_time,
     "one line, a byte at a time",
@@ -204,14 +204,14 @@ fn check_hostile_inputs() {
     "a 1 MB delimiter that never quite matches",
     16 * size,
     Totals { body_bytes: 16 * size },
-    () => pump(reader_until(near_miss), run, 64, take_pieces),
+    () => pump(reader_until(Delimiters([near_miss])), run, 64, take_pieces),
   )
   check_within(
     linear_time,
     "the same, a byte at a time",
     size,
     Totals { body_bytes: size },
-    () => pump(reader_until(near_miss), "a", size, take_pieces),
+    () => pump(reader_until(Delimiters([near_miss])), "a", size, take_pieces),
   )
 
   nested = Delimiters(["a", run + "b"])
