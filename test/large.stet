@@ -2,7 +2,7 @@
 // speeds.
 
 import cores
-import delimited { Delimiters, Reader, join }
+import delimited { Delimiters, Reader, TooLong, join }
 import random
 import tasks
 
@@ -75,6 +75,26 @@ fn take_expected(edit reader: Reader, edit totals: Totals, say_next: fn(edit Rea
   loop {
     say_next(edit reader)
     :section(body, _) = reader.next_whole() else return
+    totals.body_bytes += body.size
+    totals.sections += 1
+  }
+}
+
+// Takes out complete sections, and cuts one that's too long into counted ones of `max_size` bytes.
+fn take_wrapped(
+  edit reader: Reader,
+  edit totals: Totals,
+  max_size: Size,
+  say_next: fn(edit Reader),
+) {
+  loop {
+    say_next(edit reader)
+    whole = reader.next_whole(max_size) catch TooLong(_) {
+      reader.expect_count(max_size)
+      reader.next_whole()
+    }
+
+    :section(body, _) = whole else return
     totals.body_bytes += body.size
     totals.sections += 1
   }
@@ -260,6 +280,27 @@ fn check_hostile_inputs() {
   )
 }
 
+// Each refusal is followed by a switch, which throws away what the search had looked at.
+fn check_wrapping(name: Str, say_next: pure fn(edit Reader)) {
+  size = 64 * megabyte
+  chunk = "x".repeat(size) + "\n"
+  check_within(
+    linear_time,
+    name,
+    size,
+    Totals { sections: size / 256, body_bytes: size },
+    () => pump(Reader(), chunk, 1, (reader, totals) => {
+      take_wrapped(edit reader, edit totals, 256, say_next)
+    }),
+  )
+}
+
+fn check_refusals() {
+  check_wrapping("a line of 64 MB, refused and cut every 256 bytes", reader => reader.expect_line())
+  any_of = Delimiters(["\n", "never"])
+  check_wrapping("the same, with two delimiters", reader => reader.expect_until(any_of))
+}
+
 fn check_writer() {
   guesses = List.filled_by(1_000_000, n => "Boundary{n.zero_pad(6)}").join("")
   check_within(
@@ -278,6 +319,7 @@ fn check_writer() {
 fn main() {
   // These come first, since they're the quickest to name a search that has become quadratic.
   check_hostile_inputs()
+  check_refusals()
   check_writer()
   check_ordinary_inputs()
   check_large_whole()
