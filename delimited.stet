@@ -134,6 +134,9 @@ pub fn Reader.next_piece(edit self) -> Piece {
     result.is_right_until(@any_of(), unread, @is_finished)
   }
 
+  // A switch throws the search away, so it can't run far ahead of what's released.
+  claim @is_ahead_at_most(2 * result.released().size + 256, old self)
+
   stop = @search.find(@buffer[@start..], @is_finished)
   if stop.body > 0 { return :bytes(@release(stop.body, ends_section: false)) }
   if stop.delimiter is some(size) { return :end(@release(size, ends_section: true)) }
@@ -162,6 +165,12 @@ pub fn Reader.next_whole(edit self, max_size: Size = system.default_decode_limit
     } else {
       result.is_right_until(@any_of(), unread, @is_finished)
     }
+  }
+
+  // A switch throws the search away, so it can't run far ahead of what's asked for or released.
+  claim @is_ahead_at_most(max_size + 1, old self)
+  claim if succeeds and result is not :needs_input {
+    @is_ahead_at_most(2 * result.released().size + 256, old self)
   }
 
   stop = @search.find(@buffer[@start..], @is_finished)

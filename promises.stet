@@ -35,6 +35,12 @@ pub spec fn Reader.has_kept_up(self, earlier: Reader) -> Bool {
   @search.has_kept_up(earlier.search, max(earlier.unread().size - @unread().size, 0))
 }
 
+// No search is further ahead of the first unread byte than it was in `earlier`, or else it's ahead
+// by at most `distance` and the size of its delimiter.
+pub spec fn Reader.is_ahead_at_most(self, distance: Int, earlier: Reader) -> Bool {
+  @search.is_ahead_at_most(distance, earlier.search)
+}
+
 // The size of a counted body, and how much of it is still to be released.
 internal spec fn Reader.countdown(self) -> Countdown? { @search.countdown() }
 

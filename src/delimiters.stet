@@ -75,6 +75,17 @@ pub spec fn DelimiterSearch.has_kept_up(self, earlier: DelimiterSearch, released
   }
 }
 
+// Each candidate is no further ahead than it was, or else than a match at `distance` would reach.
+pub spec fn DelimiterSearch.is_ahead_at_most(
+  self,
+  distance: Int,
+  earlier: DelimiterSearch,
+) -> Bool {
+  @candidates.size == earlier.candidates.size and every index, candidate in @candidates {
+    candidate.end() <= max(earlier.candidates[index].end(), distance + @patterns[index].bytes.size)
+  }
+}
+
 pub fn DelimiterSearch.new(delimiters: Delimiters) -> DelimiterSearch {
   patterns = delimiters.longest_first
   DelimiterSearch { patterns, candidates: List.filled(patterns.size, Candidate {}) }

@@ -19,6 +19,11 @@ pub spec fn LineSearch.has_kept_up(self, earlier: LineSearch, released: Int) -> 
   @checked + released >= earlier.checked
 }
 
+// The search is no further ahead than it was, or else than a CR LF at `distance` would reach.
+pub spec fn LineSearch.is_ahead_at_most(self, distance: Int, earlier: LineSearch) -> Bool {
+  @checked <= max(earlier.checked, distance + 2)
+}
+
 pub fn LineSearch.new() -> LineSearch { LineSearch { checked: 0 } }
 
 // `is_final` says that no more bytes will follow `unread`.

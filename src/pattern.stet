@@ -27,6 +27,9 @@ spec fn is_longest_border(bytes: [u8], n: Int, border: Int) -> Bool {
 // there.
 pub data Candidate { at: Size = 0, matched: Size = 0 }
 
+// How far into the text the search has got.
+pub spec fn Candidate.end(self) -> Int { @at + @matched }
+
 // The candidate's bytes do match, and no earlier place can.
 pub spec fn Candidate.is_sound(self, delimiter: [u8], text: [u8], is_final: Bool) -> Bool {
   agrees(text, delimiter, @at, @matched)
@@ -35,7 +38,7 @@ pub spec fn Candidate.is_sound(self, delimiter: [u8], text: [u8], is_final: Bool
 
 // Neither end of the match has moved back, though `released` bytes have left the text's front.
 pub spec fn Candidate.has_kept_up(self, earlier: Candidate, released: Int) -> Bool {
-  @at + released >= earlier.at and @at + @matched + released >= earlier.at + earlier.matched
+  @at + released >= earlier.at and @end() + released >= earlier.end()
 }
 
 pub fn Pattern.new(bytes: [u8]) -> Pattern {

@@ -38,6 +38,15 @@ pub spec fn Search.has_kept_up(self, earlier: Search, released: Int) -> Bool {
   }
 }
 
+// The search is no further ahead than it was, or else than a delimiter at `distance` would reach.
+pub spec fn Search.is_ahead_at_most(self, distance: Int, earlier: Search) -> Bool {
+  match self {
+    :line(search) => earlier is :line(before) and search.is_ahead_at_most(distance, before)
+    :count(_) => earlier is :count(_)
+    :until(search) => earlier is :until(before) and search.is_ahead_at_most(distance, before)
+  }
+}
+
 // `unread` may have grown since the last call, and may only have shrunk as `release` was told.
 // `is_final` says that no more bytes will follow it.
 pub fn Search.find(edit self, unread: [u8], is_final: Bool) -> Stop {
