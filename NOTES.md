@@ -14,6 +14,7 @@
 6. A chosen boundary never matches early, whether inside a part or across the end of one.
 7. While I keep expecting the same delimiters, no input, however it's chunked, makes the reader search the same bytes over and over. That holds even if I name them again before each section.
 8. If I take out what's ready after each push, reading in pieces doesn't take more memory as the input grows.
+9. What it costs to read a section, or to have it refused, doesn't depend on how much input is waiting behind it, even if I switch after each one.
 
 ## Other rules
 - An `expect_` call in the middle of a section abandons it. What was held back belongs to the new section.

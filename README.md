@@ -56,7 +56,7 @@ Build a `Delimiters` once and reuse it. It fails if a delimiter is empty. A matc
 A boundary is predictable, and is only safe for the parts that it was chosen for. If you write headers or anything else between boundaries, make them part of the parts.
 
 ## Speed
-Time is linear in the input for each delimiter, whatever the delimiter's length and however the input is chunked. The exception is that a switch to another kind of section, or to other delimiters, starts a new search, which looks at the bytes ahead again. Each delimiter is sought separately, which suits a handful and not thousands. If you take out what's ready after each push, `next_piece` needs memory for about the largest chunk and the longest delimiter.
+Time is linear in the input for each delimiter, whatever the delimiter's length and however the input is chunked. The exception is that a switch to another kind of section, or to other delimiters, starts a new search, which looks at the bytes ahead again. A search stays close to what you've been given, and stops at `max_size`, so that's usually cheap. Each delimiter is sought separately, which suits a handful and not thousands. If you take out what's ready after each push, `next_piece` needs memory for about the largest chunk and the longest delimiter.
 
 On one core, test/large.stet passed counted bodies at 24 GB/s, parts with two MIME delimiters at 6 GB/s or more, and 40-byte lines at 1 GB/s. Its slowest hostile input, where every byte is a section, ran at 15 MB/s.
 
@@ -67,6 +67,7 @@ Of each call (delimited.stet and writer.stet):
 - `next_whole` fails exactly when more than `max_size` bytes are certain to be body, and then releases nothing. With no `max_size`, it never fails.
 - Released bytes don't pile up. After a `push`, the reader keeps at most that chunk and twice the bytes that were unread, and no other call adds to them.
 - A search never loses its place in the input, unless you switch to something else. Calling `expect_line` or `expect_until` again for the same delimiters, in the same order, leaves it as it was.
+- A search doesn't run far ahead, so a switch has little to throw away. It goes no further than `max_size`, or than twice what the call returns and 256 bytes, give or take one delimiter. The second limit doesn't hold for a `next_whole` that fails or asks for input.
 - A chosen boundary is in none of the parts. Written after a part, it has no match that starts inside that part, even across its end. `join` writes each part and then the boundary.
 - `next_piece`, `next_whole`, `Delimiters` and `choose_boundary` always come to an end. No index is ever out of range, and no arithmetic overflows.
 
@@ -85,7 +86,7 @@ A `push` after `finish()`, and a negative count or `max_size`, are checked at ru
 ## What's only tested
 - That searched bytes aren't read again. A test plants a delimiter among them, and expects it to go unnoticed.
 - That time is linear, and that real memory stays small. test/large.stet stops and names a hostile input that takes 20 seconds, or a stream of 512 MB that takes 2 MB of memory.
-- That switching after each field of a large chunk stays fast, as do naming the same delimiters again and the writer.
+- That switching after each field or each refusal in a large chunk stays fast, as do naming the same delimiters again and the writer.
 - That a boundary is short, and is still safe with MIME's `\r\n--` before it.
 
 The reader is also compared with a plain version, on random mixes of sections and chunks, and on every short input for every pair of short delimiters.

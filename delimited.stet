@@ -137,7 +137,7 @@ pub fn Reader.next_piece(edit self) -> Piece {
   // A switch throws the search away, so it can't run far ahead of what's released.
   claim @is_ahead_at_most(2 * result.released().size + 256, old self)
 
-  stop = @search.find(@buffer[@start..], @is_finished)
+  stop = @search.find(@buffer[@start..], @is_finished, max_size: Size.largest())
   if stop.body > 0 { return :bytes(@release(stop.body, ends_section: false)) }
   if stop.delimiter is some(size) { return :end(@release(size, ends_section: true)) }
   if @is_finished { :input_ended } else { :needs_input }
@@ -173,7 +173,7 @@ pub fn Reader.next_whole(edit self, max_size: Size = system.default_decode_limit
     @is_ahead_at_most(2 * result.released().size + 256, old self)
   }
 
-  stop = @search.find(@buffer[@start..], @is_finished)
+  stop = @search.find(@buffer[@start..], @is_finished, max_size)
   if stop.body > max_size { fail TooLong { max_size } }
   if stop.delimiter is some(size) {
     body = @release(stop.body, ends_section: false)
@@ -194,7 +194,7 @@ fn Reader.release(edit self, size: Size, ends_section: Bool) -> List<u8> {
       and after.left == if ends_section { before.count } else { before.left - size }
   }
 
-  claim @has_kept_up(old self)
+  claim @has_kept_up(old self) and @is_ahead_at_most(0, old self)
 
   @search.release(size, ends_section, proof_only(@unread()), proof_only(@is_finished))
 

@@ -112,6 +112,17 @@ test "a line that's too long is refused before it ends, and can be skipped" {
   expect reader.next_whole(max_size: 3) == :section("ok", "\n")
 }
 
+test "a section that just fits is found, wherever the search had to stop before" {
+  any_of = each(none, some(Delimiters(["\n", "\r\n"])))
+  size = each(1, 2, 255, 256, 257, 600)
+  body = "x".repeat(size - 1) + "\r"
+  var reader = reader_of(body + "\r\n" + "y".repeat(1000))
+  if any_of is some(delimiters) { reader.expect_until(delimiters) }
+  if each(false, true) { reader.finish() }
+  for max_size in 0..size { expect reader.next_whole(max_size) fails TooLong { .. } }
+  expect reader.next_whole(size) == :section(body.bytes, "\r\n")
+}
+
 expect "{TooLong { max_size: 3 }}" == "a section is longer than its max_size of 3 bytes"
 
 fn reader_until(any_of: [[u8]], input: [u8]) -> Reader {

@@ -1,6 +1,7 @@
 // Finds the earliest of several delimiters, and the longest of those that start there.
 
 import ./pattern { Candidate, Pattern }
+import ./rules { is_body }
 import ./stop { Stop }
 
 // How far the first round of a search looks.
@@ -99,21 +100,28 @@ pub fn DelimiterSearch.is_for(self, delimiters: Delimiters) -> Bool {
 }
 
 // `is_final` says that no more bytes will follow `unread`.
-pub fn DelimiterSearch.find(edit self, unread: [u8], is_final: Bool) -> Stop {
+pub fn DelimiterSearch.find(edit self, unread: [u8], is_final: Bool, max_size: Size) -> Stop {
   proved require @is_sound(unread, is_final)
   claim @is_sound(unread, is_final) and @all() == (old self).all()
-  claim result.is_right(@all(), unread, is_final)
+  claim result.is_right_up_to(max_size, @all(), unread, is_final)
   claim @has_kept_up(old self, 0)
+  claim @is_ahead_at_most(min(max_size + 1, 2 * result.body + first_horizon), old self)
 
   // The horizon doubles in each round. If a rare delimiter were sought to the end of a large chunk
   // at once, that work would be thrown away each time that the caller switched to another section.
-  var horizon = min(first_horizon, unread.size)
+  last_horizon = min(max_size + 1, unread.size)
+  var horizon = min(first_horizon, last_horizon)
   loop {
-    decreases unread.size - horizon
+    decreases last_horizon - horizon
+    invariant horizon <= last_horizon and @is_ahead_at_most(horizon, old self)
+
+    // The horizon is at most twice the body that's been found, and that never shrinks.
+    invariant horizon <= first_horizon
+      or every candidate in @candidates { horizon <= 2 * candidate.at }
 
     stop = @find_before(horizon, unread, is_final)
-    if stop.body < horizon or stop.body >= unread.size { return stop }
-    horizon = min(2 * stop.body, unread.size)
+    if stop.body < horizon or stop.body >= last_horizon { return stop }
+    horizon = min(2 * stop.body, last_horizon)
   }
 }
 
@@ -125,7 +133,11 @@ fn DelimiterSearch.find_before(edit self, horizon: Size, unread: [u8], is_final:
     result.is_right(@all(), unread, is_final)
   }
 
-  claim @has_kept_up(old self, 0)
+  // The body ends at the earliest candidate.
+  claim is_body(@all(), unread, result.body, is_final)
+  claim every candidate in @candidates { result.body <= candidate.at }
+  claim result.body == unread.size or any candidate in @candidates { result.body == candidate.at }
+  claim @has_kept_up(old self, 0) and @is_ahead_at_most(horizon, old self)
 
   var stop = Stop { body: unread.size }
   spec var best = 0
@@ -170,7 +182,7 @@ pub fn DelimiterSearch.release(
 ) {
   proved require @is_sound(unread, is_final) and size <= unread.size <= Size.largest()
   claim @is_sound(unread[size..], is_final) and @all() == (old self).all()
-  claim @has_kept_up(old self, size)
+  claim @has_kept_up(old self, size) and @is_ahead_at_most(0, old self)
 
   for index, pattern in @patterns.value {
     @candidates[index] = pattern.release(@candidates[index], size, unread, is_final)

@@ -27,22 +27,25 @@ pub spec fn LineSearch.is_ahead_at_most(self, distance: Int, earlier: LineSearch
 pub fn LineSearch.new() -> LineSearch { LineSearch { checked: 0 } }
 
 // `is_final` says that no more bytes will follow `unread`.
-pub fn LineSearch.find(edit self, unread: [u8], is_final: Bool) -> Stop {
+pub fn LineSearch.find(edit self, unread: [u8], is_final: Bool, max_size: Size) -> Stop {
   proved require @is_within(unread)
   claim if (old self).is_sound(unread) {
-    @is_sound(unread) and result.is_right(line_endings(), unread, is_final)
+    @is_sound(unread) and result.is_right_up_to(max_size, line_endings(), unread, is_final)
   }
 
   // This holds whatever the checked bytes are, so it's false of a search that starts at the front.
   claim @has_kept_up(old self, 0)
+  claim @is_ahead_at_most(min(max_size, result.body), old self)
 
-  @checked += unread[@checked..].find_or_end('\n')
+  // A line that fits has ended by here, even with a CR LF.
+  end = (max_size + 2).clamp(@checked, unread.size)
+  @checked += unread[@checked..end].find_or_end('\n')
   follows_return = @checked > 0 and unread[@checked - 1] == '\r'
   body = if follows_return { @checked - 1 } else { @checked }
-  if @checked < unread.size { return Stop { body, delimiter: @checked + 1 - body } }
+  if @checked < end { return Stop { body, delimiter: @checked + 1 - body } }
 
   // A last CR is held back for as long as an LF might follow it.
-  Stop { body: if is_final { unread.size } else { body } }
+  Stop { body: if is_final and end == unread.size { end } else { body } }
 }
 
 // Moves on, as the first `size` unread bytes are released.

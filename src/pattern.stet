@@ -90,7 +90,7 @@ pub fn Pattern.advance(
   claim result.at >= limit
     or result.matched == @bytes.size
     or (not is_final and result.at + result.matched == text.size)
-  claim result.has_kept_up(from, 0)
+  claim result.has_kept_up(from, 0) and result.end() <= max(from.end(), limit + @bytes.size)
 
   var candidate = from
   while candidate.at < limit and candidate.matched < @bytes.size {
@@ -131,7 +131,7 @@ pub fn Pattern.release(
 ) -> Candidate {
   proved require size <= text.size <= Size.largest() and from.is_sound(@bytes, text, is_final)
   claim result.is_sound(@bytes, text[size..], is_final)
-  claim result.has_kept_up(from, size)
+  claim result.has_kept_up(from, size) and result.end() <= from.end()
 
   var candidate = from
   while candidate.at < size and candidate.matched > 0 {

@@ -48,23 +48,25 @@ pub spec fn Search.is_ahead_at_most(self, distance: Int, earlier: Search) -> Boo
 }
 
 // `unread` may have grown since the last call, and may only have shrunk as `release` was told.
-// `is_final` says that no more bytes will follow it.
-pub fn Search.find(edit self, unread: [u8], is_final: Bool) -> Stop {
+// `is_final` says that no more bytes will follow it. A body of more than `max_size` bytes may be
+// longer than the result says, and its delimiter means nothing.
+pub fn Search.find(edit self, unread: [u8], is_final: Bool, max_size: Size) -> Stop {
   proved require @is_sound(unread, is_final)
   claim @is_sound(unread, is_final) and @delimiters() == (old self).delimiters()
   claim @countdown() == (old self).countdown()
   claim if old self is :count(countdown) {
     result == countdown.find(unread)
   } else {
-    result.is_right(@delimiters(), unread, is_final)
+    result.is_right_up_to(max_size, @delimiters(), unread, is_final)
   }
 
   claim @has_kept_up(old self, 0)
+  claim @is_ahead_at_most(min(max_size + 1, 2 * result.body + 256), old self)
 
   match edit self {
-    :line(search) => search.find(unread, is_final)
+    :line(search) => search.find(unread, is_final, max_size)
     :count(countdown) => countdown.find(unread)
-    :until(search) => search.find(unread, is_final)
+    :until(search) => search.find(unread, is_final, max_size)
   }
 }
 
@@ -80,7 +82,7 @@ pub fn Search.release(
   proved require @is_sound(unread, is_final) and size <= unread.size <= Size.largest()
   proved require if @countdown() is some(countdown) { size <= countdown.left }
   claim @is_sound(unread[size..], is_final) and @delimiters() == (old self).delimiters()
-  claim @has_kept_up(old self, size)
+  claim @has_kept_up(old self, size) and @is_ahead_at_most(0, old self)
 
   match edit self {
     :line(search) => search.release(size)

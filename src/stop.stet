@@ -13,3 +13,18 @@ pub spec fn Stop.is_right(self, any_of: [List<u8>], unread: [u8], is_final: Bool
     none => is_undecided(any_of, unread, @body, is_final)
   }
 }
+
+// The same, except that a search may give up once it has found more than `max_size` bytes of body.
+pub spec fn Stop.is_right_up_to(
+  self,
+  max_size: Int,
+  any_of: [List<u8>],
+  unread: [u8],
+  is_final: Bool,
+) -> Bool {
+  if @body > max_size {
+    is_body(any_of, unread, @body, is_final)
+  } else {
+    @is_right(any_of, unread, is_final)
+  }
+}
