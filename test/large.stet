@@ -208,6 +208,32 @@ fn check_small_memory() {
   })
 }
 
+// Each upload is dropped, and the checksum that follows it in a chunk of its own is kept.
+fn check_kept_checksums() {
+  upload = "PUT\n" + "x".repeat(64 * kilobyte)
+  checksum = "c".repeat(32)
+  times = 8000
+  check_within(
+    tasks.Limits { memory: 2 * megabyte },
+    "keeping a checksum from after each upload",
+    times * upload.size,
+    Totals { sections: times, body_bytes: times * checksum.size },
+    () => {
+      var reader = Reader(), kept = List<List<u8>>(), dropped = Totals {}
+      for _ in 0..times {
+        reader.expect_line()
+        reader.push(upload)
+        take_pieces(edit reader, edit dropped)
+        reader.expect_count(checksum.size)
+        reader.push(checksum)
+        if take reader.next_whole() is :section(body, _) { kept.push(body) }
+      }
+
+      Totals { sections: kept.size, body_bytes: kept.sum(body => body.size) }
+    },
+  )
+}
+
 fn check_hostile_inputs() {
   size = 4 * megabyte
   run = "a".repeat(megabyte)
@@ -324,4 +350,5 @@ fn main() {
   check_ordinary_inputs()
   check_large_whole()
   check_small_memory()
+  check_kept_checksums()
 }
