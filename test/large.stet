@@ -3,7 +3,7 @@
 
 import cores
 import delimited { Delimiters, Reader, TooLong, join }
-import random
+import random { Rng }
 import tasks
 
 const kilobyte = 1024
@@ -234,6 +234,55 @@ fn check_kept_checksums() {
   )
 }
 
+// Takes out what's ready, as any mix of sections, whole or in pieces. It leaves at most a CR.
+fn take_any(edit rng: Rng, edit reader: Reader, edit kept: List<List<u8>>) {
+  while reader.unread().size > 1 or rng.chance(0.7) {
+    match rng.below(3) {
+      0 => reader.expect_line()
+      1 => reader.expect_count(rng.below(reader.unread().size + 1))
+      else => reader.expect_until(Delimiters(["a", "\r\n"]))
+    }
+
+    if rng.chance(0.5) {
+      if take reader.next_piece() is :bytes(bytes) | :end(bytes) { kept.push(bytes) }
+    } else if take reader.next_whole() is :section(body, delimiter) {
+      kept.push(body)
+      kept.push(delimiter)
+    }
+  }
+}
+
+// Each reader gets a large chunk and then a few small ones. Only what came of the large one is
+// dropped. The rest and the readers take about 1 MB, unless some of them have kept its room.
+fn check_kept_after_large_chunks() {
+  large = ("x".repeat(16 * kilobyte - 2) + "\n\r").repeat(16)
+  small_chunks = ["", "x", "a", "\r", "\n", "\r\n", "xax", "x\nx\r"]
+  times = 1000
+  check_within(
+    tasks.Limits { memory: 4 * megabyte },
+    "keeping all that comes after a large chunk",
+    times * large.size,
+    Totals { sections: times },
+    () => {
+      var rng = random.new(1), readers = List<Reader>(), kept = List<List<u8>>()
+      for _ in 0..times {
+        var reader = Reader(), dropped = List<List<u8>>()
+        reader.push(large)
+        take_any(edit rng, edit reader, edit dropped)
+        for _ in 0..rng.between(1, 4) {
+          reader.push(small_chunks[rng.below(small_chunks.size)])
+          take_any(edit rng, edit reader, edit kept)
+        }
+
+        readers.push(reader)
+      }
+
+      // This uses both lists, so they're still in memory here.
+      Totals { sections: if kept.is_empty() { 0 } else { readers.size } }
+    },
+  )
+}
+
 fn check_hostile_inputs() {
   size = 4 * megabyte
   run = "a".repeat(megabyte)
@@ -350,5 +399,6 @@ fn main() {
   check_ordinary_inputs()
   check_large_whole()
   check_small_memory()
+  check_kept_after_large_chunks()
   check_kept_checksums()
 }
