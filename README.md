@@ -86,6 +86,7 @@ A `push` after `finish()`, and a negative count or `max_size`, are checked at ru
 ## What's only tested
 - That searched bytes aren't read again. A test plants a delimiter among them, and expects it to go unnoticed.
 - That time is linear, and that real memory stays small. test/large.stet stops and names a hostile input that takes 20 seconds, or a stream of 512 MB that takes 2 MB of memory.
+- That a small piece, and a reader that has gone on to small chunks, don't keep the room that a large chunk needed.
 - That switching after each field or each refusal in a large chunk stays fast, as do naming the same delimiters again and the writer.
 - That a boundary is short, and is still safe with MIME's `\r\n--` before it.
 

@@ -20,7 +20,7 @@ pub type EmptyDelimiter = delimiters.EmptyDelimiter
 // The reader does no input or output. Give it chunks with `push`, and take out what's ready with
 // `next_piece` or `next_whole`.
 pub type Reader {
-  // The bytes before `start` have been released, and are kept until a `push` reuses their room.
+  // The bytes before `start` have been released, and are kept until a `push` drops them.
   buffer: List<u8>,
   start: Size,
   pub readonly is_finished: Bool,
@@ -71,12 +71,11 @@ pub fn Reader.push(edit self, chunk: [u8]) {
   // Making room never moves more bytes than were released.
   claim @start == old @start or (old self).unread().size <= old @start
 
-  if @start >= @buffer.size - @start {
-    spent = replace(edit @start, 0)
-    @buffer.remove_range(0, spent)
-  }
+  if @start < @buffer.size - @start { return @buffer.extend(chunk) }
 
-  @buffer.extend(chunk)
+  // The old buffer may have room for far more, which a small piece could then take with it.
+  @buffer = concat([@unread(), chunk])
+  @start = 0
 }
 
 // Marks the end of the input, so that nothing more is held back.
