@@ -179,6 +179,15 @@ test "naming the same delimiters again keeps what the search has learned" {
   expect reader.next_whole() == :section("abc", "--e")
 }
 
+test "the same delimiters in another order, or with repeats, keep the search too" {
+  var reader = reader_until(["--end", "--any"], "abc--e")
+  expect reader.next_whole() == :needs_input
+  searched = copy reader.search
+  any_of: List<[u8]> = each(["--any", "--end"], ["--end", "--any", "--end"])
+  reader.expect_until(Delimiters(any_of))
+  expect reader.search == searched
+}
+
 test "expecting a line again keeps what the search has learned" {
   var reader = reader_of("abc")
   expect reader.next_whole() == :needs_input
