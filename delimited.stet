@@ -10,7 +10,7 @@ import system
 import ./src/count { Countdown }
 import ./src/delimiters { DelimiterSearch }
 import ./src/line { LineSearch, line_endings }
-import ./src/rules { is_body, is_longest_match, is_undecided }
+import ./src/rules { has_same_members, is_body, is_longest_match, is_undecided }
 import ./src/search { Search }
 
 // Build one with `Delimiters(["--next", "--last"])`, which fails if a delimiter is empty.

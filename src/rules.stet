@@ -46,3 +46,7 @@ pub spec fn is_undecided(any_of: [List<u8>], text: [u8], at: Int, is_final: Bool
     at + delimiter.size > text.size and may_occur(text, delimiter, at, is_final)
   }
 }
+
+pub spec fn has_same_members(a: [List<u8>], b: [List<u8>]) -> Bool {
+  (every delimiter in a { b.has(delimiter) }) and every delimiter in b { a.has(delimiter) }
+}
