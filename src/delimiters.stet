@@ -1,7 +1,7 @@
 // Finds the earliest of several delimiters, and the longest of those that start there.
 
 import ./pattern { Candidate, Pattern }
-import ./rules { is_body }
+import ./rules { has_same_members, is_body }
 import ./stop { Stop }
 
 // How far the first round of a search looks.
@@ -16,11 +16,14 @@ pub spec fn Delimiters.all(self) -> [List<u8>] {
   @longest_first.value.map(pattern => pattern.bytes)
 }
 
+// There are no repeats, and ties are in the order of their bytes, so a set has only one such list.
 spec fn is_longest_first(patterns: [Pattern]) -> Bool {
   every i in 0..patterns.size {
-    every j in 0..i { patterns[j].bytes.size >= patterns[i].bytes.size }
+    every j in 0..i { comes_before(patterns[j].bytes, patterns[i].bytes) }
   }
 }
+
+spec fn comes_before(a: [u8], b: [u8]) -> Bool { a.size > b.size or (a.size == b.size and a < b) }
 
 // The delimiter at `index` is empty. It would match everywhere, and the reader would never move on.
 pub data EmptyDelimiter { index: Size }
@@ -50,9 +53,9 @@ pub fn Delimiters.new(delimiters: [[u8]]) -> Delimiters fails EmptyDelimiter {
     fail EmptyDelimiter { index }
   }
 
-  var patterns = delimiters.map(bytes => Pattern(bytes))
-  patterns.sort_by(pattern => -pattern.bytes.size)
-  Delimiters { longest_first: Frozen.of(patterns) }
+  var in_order = delimiters.sorted_by(bytes => (-bytes.size, bytes))
+  in_order.dedup()
+  Delimiters { longest_first: Frozen.of(in_order.map(bytes => Pattern(bytes))) }
 }
 
 // Each pattern has a candidate, which lasts from one call, and one section, to the next.
@@ -95,6 +98,11 @@ pub fn DelimiterSearch.new(delimiters: Delimiters) -> DelimiterSearch {
 // Copies of one `Delimiters` share their tables, so for those this doesn't compare any bytes.
 pub fn DelimiterSearch.is_for(self, delimiters: Delimiters) -> Bool {
   claim result == (@all() == delimiters.all())
+  claim result == has_same_members(@all(), delimiters.all())
+
+  proof if has_same_members(@all(), delimiters.all()) {
+    same_members_sorted(@all(), delimiters.all(), (a, b) => comes_before(a, b))
+  }
 
   @patterns == delimiters.longest_first
 }
