@@ -329,6 +329,15 @@ fn check_hostile_inputs() {
   )
   check_within(
     linear_time,
+    "the same, after an equal one that was built apart",
+    size,
+    Totals { sections: size },
+    () => pump(reader_until(Delimiters(["a", run + "b"])), run, 4, (reader, totals) => {
+      take_expected(edit reader, edit totals, each_reader => each_reader.expect_until(nested))
+    }),
+  )
+  check_within(
+    linear_time,
     "one line, expected anew after each byte",
     size,
     Totals { body_bytes: size },
