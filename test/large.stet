@@ -364,6 +364,29 @@ fn check_hostile_inputs() {
   )
 }
 
+// For each of many chunks, the same delimiters are built anew, in any order and with repeats, and
+// are then named before each section.
+fn check_rebuilt_delimiters() {
+  run = "a".repeat(256 * kilobyte)
+  members: List<Text> = ["a", "c", run + "b", run + "c"]
+  times = 16
+  check_within(
+    linear_time,
+    "the same delimiters, built anew for each chunk",
+    times * run.size,
+    Totals { sections: times * run.size },
+    () => {
+      var rng = random.new(1)
+      pump(Reader(), run, times, (reader, totals) => {
+        var named = members + members.filter(_ => rng.chance(0.3))
+        rng.shuffle(edit named)
+        any_of = Delimiters(named.map(member => member.bytes))
+        take_expected(edit reader, edit totals, each_reader => each_reader.expect_until(any_of))
+      })
+    },
+  )
+}
+
 // Each refusal is followed by a switch, which throws away what the search had looked at.
 fn check_wrapping(name: Str, say_next: pure fn(edit Reader)) {
   size = 64 * megabyte
@@ -402,6 +425,7 @@ fn check_writer() {
 
 fn main() {
   // These come first, since they're the quickest to name a search that has become quadratic.
+  check_rebuilt_delimiters()
   check_hostile_inputs()
   check_refusals()
   check_writer()
