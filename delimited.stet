@@ -117,7 +117,7 @@ pub fn Reader.expect_until(edit self, any_of: Delimiters) {
   claim @any_of() == any_of.all() and @countdown() is none
   claim if (old self).expects_until(any_of) { identical(self, old self) }
 
-  if @search is :until(search) and search.is_for(any_of) { return }
+  if edit @search is :until(search) and search.is_for(any_of) { return search.share_tables(any_of) }
   @search = :until(DelimiterSearch(any_of))
 }
 

@@ -107,6 +107,14 @@ pub fn DelimiterSearch.is_for(self, delimiters: Delimiters) -> Bool {
   @patterns == delimiters.longest_first
 }
 
+// Takes on tables that equal its own, so that `is_for` needn't compare their bytes again.
+pub fn DelimiterSearch.share_tables(edit self, delimiters: Delimiters) {
+  proved require @is_for(delimiters)
+  claim identical(self, old self)
+
+  @patterns = delimiters.longest_first
+}
+
 // `is_final` says that no more bytes will follow `unread`.
 pub fn DelimiterSearch.find(edit self, unread: [u8], is_final: Bool, max_size: Size) -> Stop {
   proved require @is_sound(unread, is_final)
