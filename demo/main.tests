@@ -19,3 +19,15 @@ test "bad input is refused" with Console = FakeStdout.new() {
   expect serve(each("COUNT -1\n", "COUNT x\n", "UNTIL\n"), 2) fails Problem.bad_command(_)
   expect serve("x".repeat(1001), 100) fails delimited.TooLong { .. }
 }
+
+fn lines_served(input: [u8], chunk_size: Int) -> List<Text> {
+  var stdout = FakeStdout.new()
+  with Console = edit stdout { serve(input, chunk_size) }
+  stdout.out.utf8_lossy().lines().map(line => "{line}")
+}
+
+test "a marker needn't be UTF-8" {
+  marker = [u8(0xff)]
+  lines = lines_served(concat(["UNTIL ", marker, "\nab", marker, "COUNT 1\nx"]), 100)
+  expect lines[1..] == ["  [ab]", "COUNT 1", "  [x]"]
+}
