@@ -31,3 +31,10 @@ test "a marker needn't be UTF-8" {
   lines = lines_served(concat(["UNTIL ", marker, "\nab", marker, "COUNT 1\nx"]), 100)
   expect lines[1..] == ["  [ab]", "COUNT 1", "  [x]"]
 }
+
+test "a body ends at its marker, whatever bytes that has" (bytes: List<u8>) {
+  // A marker is one word. This one starts with a byte that isn't in the body.
+  marker = concat(["-", bytes.filter(byte => not byte.is_space())])
+  input = concat(["UNTIL ", marker, "\nab", marker, "COUNT 1\nx"])
+  expect lines_served(input, input.size).last_items(3) == ["  [ab]", "COUNT 1", "  [x]"]
+}
