@@ -8,7 +8,7 @@ import delimited { Delimiters, Reader }
 // Without a limit, a peer that never sent an LF could fill our memory.
 const max_line_size = 1000
 
-type Problem = bad_command(Text) | truncated
+type Problem = bad_command(List<u8>) | truncated
 
 // In a real program, the chunks would come from a socket or a file.
 type Connection { reader: Reader, chunks: Deque<List<u8>> }
@@ -17,12 +17,13 @@ fn Connection.receive(edit self) {
   if @chunks.pop_front() is some(chunk) { @reader.push(chunk) } else { @reader.finish() }
 }
 
-// Returns none if the input ends cleanly, between two commands.
-fn Connection.read_command(edit self) -> Text? {
+// Returns none if the input ends cleanly, between two commands. A command stays as bytes, since a
+// marker needn't be UTF-8.
+fn Connection.read_command(edit self) -> List<u8>? {
   @reader.expect_line()
   loop {
     match @reader.next_whole(max_line_size) {
-      :section(line, _) => return line.utf8_lossy()
+      :section(line, _) => return line
       :needs_input => @receive()
       :cut_off(_) => fail Problem.truncated
       :input_ended => return none
@@ -46,7 +47,7 @@ fn serve(input: [u8], chunk_size: Int) {
   var connection = Connection { reader: Reader(), chunks: Deque() }
   for chunk in input.chunks(chunk_size) { connection.chunks.push_back(chunk) }
   while connection.read_command() is some(command) {
-    Console.print(command)
+    Console.print(command.utf8_lossy())
     match command.words().list() {
       ["COUNT", digits] => {
         count = Size.of(digits.to_int() else fail Problem.bad_command(command))

@@ -36,5 +36,9 @@ test "a body ends at its marker, whatever bytes that has" (bytes: List<u8>) {
   // A marker is one word. This one starts with a byte that isn't in the body.
   marker = concat(["-", bytes.filter(byte => not byte.is_space())])
   input = concat(["UNTIL ", marker, "\nab", marker, "COUNT 1\nx"])
-  expect lines_served(input, input.size).last_items(3) == ["  [ab]", "COUNT 1", "  [x]"]
+  if "UNTIL ".size + marker.size > 1000 {
+    expect lines_served(input, input.size) fails delimited.TooLong { max_size: 1000 }
+  } else {
+    expect lines_served(input, input.size).last_items(3) == ["  [ab]", "COUNT 1", "  [x]"]
+  }
 }
