@@ -177,3 +177,41 @@ test "every pair of short delimiters splits every short input as the plain versi
     }
   }
 }
+
+// The laws' caller only pushes when it's asked to, and never leaves a section unfinished.
+test "a caller who pushes ahead, or abandons a section, gets the plain version's bytes" (
+  seed: Int,
+) {
+  var rng = random.new(seed)
+  input = random_word(edit rng, 100) + random_word(edit rng, 500) + random_word(edit rng, 100)
+  chunk_sizes: List<Size> = List.filled_by(100, _ => rng.below(20))
+  var stream = Stream { reader: Reader(), input, fed: 0, chunk_sizes }, position = 0
+  for _ in 0..30 {
+    request = random_request(edit rng, input)
+    stream.reader.expect_request(request)
+    expected = plain_section(input[position..], request)
+    var section = Section { body: [], delimiter: none }
+    while section.delimiter is none and rng.chance(0.9) {
+      if rng.chance(0.5) and not stream.reader.is_finished { stream.feed() }
+      if rng.chance(0.5) {
+        match stream.reader.next_piece() {
+          :bytes(bytes) => section.body.extend(bytes)
+          :end(delimiter) => section.delimiter = delimiter
+          :needs_input | :input_ended => {}
+        }
+      } else {
+        whole = stream.reader.next_whole(rng.below(30)) catch TooLong(_) { continue }
+        match whole {
+          :section(body, delimiter) => section = Section { body: section.body + body, delimiter }
+          :cut_off(body) => section.body.extend(body)
+          :needs_input | :input_ended => {}
+        }
+      }
+    }
+
+    expect expected.body.starts_with(section.body)
+    if section.delimiter is not none { expect section == expected }
+    position += section.body.size + (section.delimiter?.size else 0)
+    expect stream.reader.unread() == input[position..stream.fed]
+  }
+}
