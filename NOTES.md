@@ -4,6 +4,9 @@
 - **What ends a line?** The spec doesn't say. Here LF and CR LF both do, and a lone CR is part of the line. A protocol that needs exactly CR LF can ask for that as a delimiter.
 - **What if the input ends inside a section?** The spec doesn't say. Here the bytes that were held back are released, and the caller is told that the input ended, never that the section did.
 - **What does the writer write?** The spec only has it pick a boundary. Here it can also join the parts, with the boundary after each one, the last included. MIME's headers and dashes are left to the caller.
+- **Should a search survive a switch?** Here it doesn't, so each switch can cost as much as the longest delimiter. With `a` and a near miss of 8 KB as delimiters, and a count after each section, 4 MB took 32 s, against 3 s with one of 70 bytes. Giving up on `next_whole()` with no `max_size`, for a count of 1,000 each time, took 5 s for a chunk of 16 MB, and grows with its square. Keeping the line's search and the last delimiters' would cure both, but every call would have to update them.
+- **Should a count of zero repeat?** Here it ends at once, even after the input has ended, and goes on doing so until the next `expect_` call. So a loop that reads records of a size that a peer chose never stops on 0. It could end once and then fail instead.
+- **Should a count over `max_size` be refused at once?** Here `next_whole` waits until more than `max_size` bytes have come, since the input may be cut off sooner. So a peer who announces too much and then waits isn't refused.
 
 ## Rules that must always hold
 1. No byte is lost, repeated or reordered: the pieces and delimiters that I get add up to exactly what I fed in.
@@ -20,4 +23,4 @@
 - An `expect_` call in the middle of a section abandons it. What was held back belongs to the new section.
 - With no delimiters at all, everything passes through until the input ends. Repeated delimiters count once.
 - `max_size` counts only the part of the body that hasn't been released, and never the delimiter. After `TooLong`, `next_piece` can still read or skip the section.
-- A count of zero ends at once, even after the input has ended, and goes on doing so until another kind of section is expected.
+- A reader keeps the memory of what it has released until a later `push`, which may be empty.

@@ -43,10 +43,12 @@ A *section* is a body and the delimiter that ends it. A new reader expects lines
 | `expect_count(n)` | Exactly n bytes come next. Their delimiter is empty. |
 | `expect_until(delimiters)` | Everything up to one of the delimiters comes next. The earliest wins, and the longest wins a tie. |
 | `next_piece()` | Returns `:bytes(piece)` for as much of the body as is certain, and then `:end(delimiter)`. |
-| `next_whole(max_size)` | Waits for the section's end, and returns `:section(body, delimiter)`, or `:cut_off(body)` if the input ends first. It fails with `TooLong`, and releases nothing, once the body is known to be longer than `max_size`. There's no limit unless you give one, so give one for untrusted input. |
+| `next_whole(max_size)` | Waits for the section's end, and returns `:section(body, delimiter)`, or `:cut_off(body)` if the input ends first. It fails with `TooLong`, and releases nothing, once more than `max_size` bytes of the body have arrived. There's no limit unless you give one, so give one for untrusted input. |
 | `unread()` | The bytes that were pushed and haven't been returned. |
 
 Both `next_` calls return `:needs_input` when they want a `push` or a `finish`, and `:input_ended` when nothing is left and the current section has no end. Call an `expect_` once for a section, and not before each piece, since it starts a count afresh.
+
+A count of zero ends on every call, so after its `:end`, say what comes next, or a loop like the one above never stops. A piece can end inside a UTF-8 character, so join the pieces before you decode them. Check a count from outside with `Size.of(n)`, since one that's negative or over 2^56 panics.
 
 Build a `Delimiters` once and reuse it. It fails if a delimiter is empty. A match waits while an earlier or a longer one is still possible, so with `--` and `--end`, a `--` isn't reported until the next byte or `finish()`.
 
@@ -56,9 +58,13 @@ Build a `Delimiters` once and reuse it. It fails if a delimiter is empty. A matc
 A boundary is predictable, and is only safe for the parts that it was chosen for. If you write headers or anything else between boundaries, make them part of the parts.
 
 ## Speed
-Time is linear in the input for each delimiter, whatever the delimiter's length and however the input is chunked. The exception is that a switch to another kind of section, or to other delimiters, starts a new search, which looks at the bytes ahead again. A search stays close to what you've been given, and stops at `max_size`, so that's usually cheap. Each delimiter is sought separately, which suits a handful and not thousands. If you take out what's ready after each push, `next_piece` needs memory for about the largest chunk and the longest delimiter.
+Time is linear in the input for each delimiter, whatever the delimiter's length and however the input is chunked. Each delimiter is sought separately, which suits a handful and not thousands. If you take out what's ready after each push, `next_piece` needs memory for about the largest chunk and the longest delimiter.
 
-On one core, test/large.stet passed counted bodies at 24 GB/s, parts with two MIME delimiters at 6 GB/s or more, and 40-byte lines at 1 GB/s. Its slowest hostile input, where every byte is a section, ran at 15 MB/s.
+The exception to linear time is a switch to another kind of section, or to other delimiters, which starts a new search. That's usually cheap, but two things can make it slow:
+- Each switch can cost as much as the longest delimiter. If a peer chooses one of several delimiters, limit its length.
+- If you switch away from a section that `next_whole` was waiting on, all that it had looked at is searched again. A `max_size` limits that.
+
+On one core, test/large.stet passed counted bodies at 24 GB/s, parts with two MIME delimiters at 6 GB/s or more, and 40-byte lines at 1 GB/s. A hostile input, where every byte is a section, ran at 15 MB/s.
 
 ## What's proved
 Of each call (delimited.stet and writer.stet):
@@ -67,7 +73,7 @@ Of each call (delimited.stet and writer.stet):
 - `next_whole` fails exactly when more than `max_size` bytes are certain to be body, and then releases nothing. With no `max_size`, it never fails.
 - Released bytes don't pile up. After a `push`, the reader keeps at most that chunk and twice the bytes that were unread, and no other call adds to them.
 - A search never loses its place in the input, unless you switch to something else. Calling `expect_line` or `expect_until` again for the same delimiters, in any order, leaves it as it was.
-- A search doesn't run far ahead, so a switch has little to throw away. It goes no further than `max_size`, or than twice what the call returns and 256 bytes, give or take one delimiter. The second limit doesn't hold for a `next_whole` that fails or asks for input.
+- A search doesn't run far ahead. `next_whole` takes it at most a delimiter's length past `max_size`. A call that returns bytes takes it no further than twice those bytes, 256 more and a delimiter.
 - A chosen boundary is in none of the parts. Written after a part, it has no match that starts inside that part, even across its end. `join` writes each part and then the boundary.
 - `next_piece`, `next_whole`, `Delimiters` and `choose_boundary` always come to an end. No index is ever out of range, and no arithmetic overflows.
 
@@ -78,10 +84,10 @@ Of many calls together (proved.stet and laws/):
 
 Where the proofs stop:
 - The laws about sections are proved of a caller who pushes when the reader asks, and switches between sections. One who pushes ahead, or abandons a section, has the claims on each call.
-- No proof counts time. A search that kept its place and still read earlier bytes again would be left to the tests.
+- No proof counts time. They say where a search stands, so one that read other bytes as well would be left to the tests.
 - Memory is counted as bytes of input, which leaves out a list's spare room and the delimiters' tables.
 
-A `push` after `finish()`, and a negative count or `max_size`, are checked at run time, and panic. `stet add` has no unproved guard or loop to warn of, which test/add.sh checks.
+A `push` after `finish()`, and a count or `max_size` that isn't a `Size`, are checked at run time, and panic. `stet add` has no unproved guard or loop to warn of, which test/add.sh checks.
 
 ## What's only tested
 - That searched bytes aren't read again. A test plants a delimiter among them, and expects it to go unnoticed.
@@ -90,4 +96,4 @@ A `push` after `finish()`, and a negative count or `max_size`, are checked at ru
 - That switching after each field or each refusal in a large chunk stays fast, as do naming the same delimiters again and the writer.
 - That a boundary is short, and is still safe with MIME's `\r\n--` before it.
 
-The reader is also compared with a plain version, on random mixes of sections and chunks, and on every short input for every pair of short delimiters.
+The reader is also compared with a plain version, on random mixes of sections and chunks, with a caller who pushes ahead or abandons sections, and on every short input for every pair of short delimiters.
