@@ -1,5 +1,5 @@
 # delimited
-Splits a chunked byte stream into lines, counted bodies, and parts that end at delimiters of any length. You push chunks in and say what comes next. Large bodies pass through piece by piece, and only a tail that might begin a delimiter is held back. A matching writer picks a boundary that's in none of your parts. The package does no input or output of its own.
+Splits a chunked byte stream into lines, counted bodies, and parts that end at delimiters of any length. You push chunks in and say what comes next. Large bodies pass through piece by piece, and only a tail that might begin a delimiter is held back. A matching writer picks a boundary that's in none of your parts. It also reads and writes MIME multipart messages, such as web uploads. The package does no input or output of its own.
 
 Add it with `stet add DIR you/delimited`, where DIR is this folder.
 
@@ -56,6 +56,62 @@ Build a `Delimiters` once and reuse it. It fails if a delimiter is empty. A matc
 `choose_boundary(parts)` returns a short word of letters and digits, such as `Boundary0`, that's in none of the parts. `join(parts)` chooses one and writes it after each part, so `join(["a", "b"])` has the `boundary` `Boundary` and the `bytes` `aBoundarybBoundary`. Reading up to that boundary gives the parts back.
 
 A boundary is predictable, and is only safe for the parts that it was chosen for. If you write headers or anything else between boundaries, make them part of the parts.
+
+## Reading multipart
+```stet
+import you/delimited { MultipartReader }
+
+// The boundary comes from the Content-Type header, without its quotes.
+fn main() {
+  var reader = MultipartReader("B")
+  for chunk in ["--B\r\nContent-Disposition: form-data; name=a\r\n\r\nhel", "lo\r\n--B--"] {
+    reader.push(chunk)
+    print_ready(edit reader)
+  }
+
+  reader.finish()
+  print_ready(edit reader)
+}
+
+data CutOff {}
+
+// Prints the header, "body hel", "body lo" and "end of part".
+fn print_ready(edit reader: MultipartReader) {
+  loop {
+    match reader.next() {
+      :preamble(_) | :preamble_end(_) => {}
+      :headers(headers, _) =>
+        for header in headers { Console.print("{header.name}: {header.value.utf8_lossy()}") }
+      :body(piece) => Console.print("body {piece.utf8_lossy()}")
+      :part_end(_) => Console.print("end of part")
+      :needs_input | :message_end => return
+      :cut_off => fail CutOff {}
+    }
+  }
+}
+```
+
+`MultipartReader(boundary, max_headers_size)` fails with `BadBoundary` unless the boundary is 1 to 70 printable ASCII characters, the last not a space. Its `push`, `finish` and `unread` are like a `Reader`'s. `next()` returns these events, and an event's `bytes()` are the input that it stands for.
+
+| Event | What it means |
+|-|-|
+| `:preamble(piece)` | Some of what comes before the first boundary line. |
+| `:preamble_end(line)` | The first boundary line, whether or not there was a preamble. |
+| `:headers(headers, bytes)` | A part's headers, in order, with their case and repeats. Continued lines are joined and values are trimmed, but nothing is decoded. |
+| `:body(piece)` | As much of the part's body as is certain. |
+| `:part_end(line)` | The part is complete, and this is the boundary line after it. |
+| `:message_end` | The last line was the closing one. What follows it is in `unread()`, which you can push into another reader. |
+| `:cut_off` | The input ended with no closing line. The open part gets no end, and unfinished headers stay unread. |
+| `:needs_input` | Call `push` or `finish`. |
+
+A boundary line is CR LF, `--`, the boundary, another `--` on the closing line, up to 64 spaces or tabs, and CR LF. The message's first needs no CR LF before it, and the input's end can replace the closing line's last one. Anything else is content.
+
+`next()` fails with a `BadMultipart`, and then goes on failing the same way:
+- `:too_much_padding`, at a boundary line's 65th space or tab.
+- `:headers_too_long(limit)`, as soon as a part's headers and their empty line are certain to take more than `max_headers_size` bytes. That's 16,384 unless you give it.
+- `:bad_header`, if the complete headers have a lone CR or LF, or a line that isn't a name, a colon and a value. A name is printable ASCII with no spaces.
+
+After a failure or `:message_end`, all that you push piles up in `unread()`, so stop pushing. The number of parts and the size of a body are yours to limit.
 
 ## Speed
 Time is linear in the input for each delimiter, whatever the delimiter's length and however the input is chunked. Each delimiter is sought separately, which suits a handful and not thousands. If you take out what's ready after each push, `next_piece` needs memory for about the largest chunk and the longest delimiter.

@@ -1,0 +1,135 @@
+// Reads a MIME multipart message.
+
+part of delimited
+
+pub type BadBoundary = boundary.BadBoundary
+pub type Header = headers.Header
+
+// Give it chunks with `push`, and take out what's ready with `next`.
+pub type MultipartReader {
+  // This only holds the bytes. Its searches aren't used, since a boundary line's padding can take
+  // far too many forms to list as delimiters.
+  input: Reader,
+  boundary: Boundary,
+  max_headers_size: Size,
+  stage: Stage,
+}
+
+type Stage = start | preamble | headers(HeaderSearch) | body | closed | failed(BadMultipart)
+
+// What `next` returns, in the order that it comes.
+pub type MultipartEvent =
+  | preamble(List<u8>)  // Some more of the preamble, and never empty.
+  | preamble_end(List<u8>)  // The first boundary line, even if no preamble came before it.
+  | headers(List<Header>, List<u8>)  // A part's headers, and the bytes that they were read from.
+  | body(List<u8>)  // Some more of the part's body, and never empty.
+  | part_end(List<u8>)  // The part is complete, and this is the boundary line after it.
+  | message_end  // The last line was the closing one. What follows it is unread.
+  | cut_off  // The input ended with no closing line.
+  | needs_input  // Call `push` or `finish`.
+
+// The bytes of the input that an event stands for.
+pub fn MultipartEvent.bytes(self) -> [u8] {
+  match self {
+    :preamble(bytes) | :preamble_end(bytes) | :body(bytes) | :part_end(bytes) => bytes
+    :headers(_, bytes) => bytes
+    :message_end | :cut_off | :needs_input => []
+  }
+}
+
+// `headers_too_long` holds the limit.
+pub type BadMultipart = too_much_padding | headers_too_long(Size) | bad_header
+
+BadMultipart is Shown {
+  fn text(self) -> Text {
+    match self {
+      :too_much_padding => "a boundary line has more than {max_padding} spaces or tabs"
+      :headers_too_long(limit) =>
+        "a part's headers are longer than the max_headers_size of {limit} bytes"
+      :bad_header => "a part has a bad header"
+    }
+  }
+}
+
+// The boundary is given without its dashes. `max_headers_size` is for each part's headers, and
+// counts their empty line.
+pub fn MultipartReader.new(boundary: [u8], max_headers_size: Size = 16_384) -> MultipartReader
+    fails BadBoundary {
+  MultipartReader { input: Reader(), boundary: Boundary(boundary), max_headers_size, stage: :start }
+}
+
+// Adds the next chunk of the input. An empty chunk doesn't mean that the input has ended.
+pub fn MultipartReader.push(edit self, chunk: [u8]) {
+  require not @is_finished()
+
+  @input.push(chunk)
+}
+
+// Marks the end of the input, so that nothing more is held back.
+pub fn MultipartReader.finish(edit self) { @input.finish() }
+
+pub fn MultipartReader.is_finished(self) -> Bool { @input.is_finished }
+
+// The bytes that have been pushed but not returned, such as those after the closing line.
+pub fn MultipartReader.unread(self) -> [u8] { @input.unread() }
+
+// Returns the next thing that's certain. `:message_end`, `:cut_off` and a failure all repeat.
+pub fn MultipartReader.next(edit self) -> MultipartEvent fails BadMultipart {
+  match @stage {
+    :start | :preamble | :body => @next_content()
+    :headers(search) => @next_headers(search)
+    :closed => :message_end
+    :failed(problem) => fail problem
+  }
+}
+
+fn MultipartReader.next_content(edit self) -> MultipartEvent fails BadMultipart {
+  is_body = @stage is :body
+  (size, verdict) = find_content_end(@boundary, @unread(), @stage is :start, @is_finished())
+  if size > 0 {
+    if is_body { return :body(@release(size)) }
+    @stage = :preamble
+    return :preamble(@release(size))
+  }
+
+  match verdict {
+    :line(line_size, is_closing) => {
+      line = @release(line_size)
+      @stage = if is_closing { :closed } else { :headers(HeaderSearch()) }
+      if is_body { :part_end(line) } else { :preamble_end(line) }
+    }
+    :too_much_padding => fail @stop_at(:too_much_padding)
+    :content | :undecided => @out_of_input()
+  }
+}
+
+fn MultipartReader.next_headers(edit self, take search: HeaderSearch) -> MultipartEvent
+    fails BadMultipart {
+  match search.find(@boundary, @unread(), @is_finished(), @max_headers_size) {
+    :complete(size) => {
+      parsed = parse_headers(@unread()[..size]) else fail @stop_at(:bad_header)
+      @stage = :body
+      :headers(parsed, @release(size))
+    }
+    :undecided => {
+      @stage = :headers(search)
+      @out_of_input()
+    }
+    :too_long => fail @stop_at(:headers_too_long(@max_headers_size))
+    :too_much_padding => fail @stop_at(:too_much_padding)
+  }
+}
+
+fn MultipartReader.out_of_input(self) -> MultipartEvent {
+  if @is_finished() { :cut_off } else { :needs_input }
+}
+
+// Remembers a failure, so that it repeats with no more work.
+fn MultipartReader.stop_at(edit self, problem: BadMultipart) -> BadMultipart {
+  @stage = :failed(problem)
+  problem
+}
+
+fn MultipartReader.release(edit self, size: Size) -> List<u8> {
+  @input.release(size, ends_section: false)
+}

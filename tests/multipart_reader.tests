@@ -1,0 +1,115 @@
+import delimited { BadBoundary, BadMultipart, MultipartReader }
+import ./outcome { Outcome, ReadPart, header, read }
+
+// The outcome has to be the same whole, cut in two anywhere, and a byte at a time.
+fn outcome_of(input: [u8], is_final: Bool = false, limit: Size = 16_384) -> Outcome {
+  reader = MultipartReader("B", limit)
+  whole = read(reader, [input], is_final)
+  for at in 0..=input.size {
+    expect read(reader, [input[..at], input[at..]], is_final) == whole
+  }
+
+  expect read(reader, input.chunks(1).list(), is_final) == whole
+  whole
+}
+
+const two_parts =
+  "pre\r\n--B\r\nName: a:1\r\nname:  b\r\n\tc \r\n\r\nhi\r\n--B \t\r\n\r\nyo\r\n--B--\r\nNEXT"
+
+test "a message ends with no need of a finish, and what follows it is unread" {
+  expect outcome_of(two_parts) == Outcome {
+    preamble: "pre",
+    parts: [
+      ReadPart { headers: [header("Name", "a:1"), header("name", "b\tc")], body: "hi" },
+      ReadPart { body: "yo" },
+    ],
+    unread: "NEXT",
+  }
+}
+
+test "each event has the bytes that it stands for" {
+  var reader = MultipartReader("B")
+  reader.push("pre\r\n--B\r\nA:  1\r\n\r\nhi\r\n--B-- \r\n")
+  expect reader.next() == :preamble("pre")
+  expect reader.next() == :preamble_end("\r\n--B\r\n")
+  expect reader.next() == :headers([header("A", "1")], "A:  1\r\n\r\n")
+  expect reader.next() == :body("hi")
+  expect reader.next() == :part_end("\r\n--B-- \r\n")
+  expect reader.next() == :message_end
+}
+
+test "near misses are body, and the input's end can complete the closing line" {
+  body = "a\r\n--Bx\r\n--B--y\n--B\r\nz"
+  input = "--B\r\n\r\n{body}\r\n--B--"
+  expect outcome_of(input, is_final: true) == Outcome { parts: [ReadPart { body: body.bytes }] }
+  expect outcome_of(input) == Outcome {
+    parts: [ReadPart { body: body.bytes, is_ended: false }],
+    ending: :needs_input,
+    unread: "\r\n--B--",
+  }
+}
+
+test "a part can end before, at or after its empty line" {
+  input = "--B\r\nA: 1\r\n\r\n--B\r\nA: 2\r\n\r\n\r\n--B\r\nA:\r\n--B\r\n\r\n--B--\r\n"
+  expect outcome_of(input) == Outcome {
+    parts: [
+      ReadPart { headers: [header("A", "1")] },
+      ReadPart { headers: [header("A", "2")] },
+      ReadPart { headers: [header("A", "")] },
+      ReadPart {},
+    ],
+  }
+}
+
+expect outcome_of("--B--\r\n") == Outcome {}
+
+test "a message that's cut off gives up what was held back, and its part gets no end" {
+  expect outcome_of("--B\r\n\r\nabc\r\n--") == Outcome {
+    parts: [ReadPart { body: "abc", is_ended: false }],
+    ending: :needs_input,
+    unread: "\r\n--",
+  }
+
+  expect outcome_of("--B\r\n\r\nabc\r\n--", is_final: true)
+    == Outcome { parts: [ReadPart { body: "abc\r\n--", is_ended: false }], ending: :cut_off }
+  expect outcome_of("--B", is_final: true) == Outcome { preamble: "--B", ending: :cut_off }
+}
+
+test "unfinished headers stay unread" {
+  expect outcome_of("--B\r\nA: 1\r\nC", is_final: true)
+    == Outcome { ending: :cut_off, unread: "A: 1\r\nC" }
+}
+
+test "a bad header is a failure" {
+  part = each("no colon\r\n\r\nx", "A: 1\nC: 2\r\n\r\nx", " A: 1\r\n\r\nx", "--B\r\n\r\nx")
+  expect outcome_of("--B\r\n" + part)
+    == Outcome { ending: :failed(:bad_header), unread: part.bytes }
+}
+
+test "the limit on headers counts their empty line" {
+  input = "--B\r\nA: 1\r\n\r\nx"
+  expect outcome_of(input, limit: 8).parts[0].headers == [header("A", "1")]
+  expect outcome_of(input, limit: 7).ending == :failed(:headers_too_long(7))
+}
+
+test "headers may take 16,384 bytes unless there's another limit" {
+  value = "v".repeat(16_384 - "A: \r\n\r\n".size)
+  reader = MultipartReader("B")
+  expect read(reader, ["--B\r\nA: {value}\r\n\r\nx"], false).parts[0].headers
+    == [header("A", value)]
+  expect read(reader, ["--B\r\nAA: {value}\r\n\r\nx"], false).ending
+    == :failed(:headers_too_long(16_384))
+}
+
+test "a boundary line may have 64 spaces, and fails at once on a 65th" {
+  expect outcome_of("--B" + " ".repeat(64) + "\r\n\r\nx").parts
+    == [ReadPart { body: "x", is_ended: false }]
+  expect outcome_of("--B" + " ".repeat(65)).ending == :failed(:too_much_padding)
+}
+
+test "the boundary is checked" {
+  expect MultipartReader(each("a b", "a".repeat(70))) succeeds
+  expect MultipartReader(each("", "a ", "a\n", "a".repeat(71))) fails BadBoundary {}
+}
+
+expect "{BadMultipart.headers_too_long(7)}".contains("max_headers_size of 7 bytes")
