@@ -113,6 +113,22 @@ A boundary line is CR LF, `--`, the boundary, another `--` on the closing line, 
 
 After a failure or `:message_end`, all that you push piles up in `unread()`, so stop pushing. The number of parts and the size of a body are yours to limit.
 
+## Writing multipart
+```stet
+import you/delimited { Header, Part, write_multipart }
+
+fn main() {
+  field = Header { name: "Content-Disposition", value: "form-data; name=greeting" }
+  message = write_multipart([Part { headers: [field], body: "hello" }])
+
+  // Send these as the request's Content-Type and its body.
+  Console.print("multipart/form-data; boundary={message.boundary}")
+  Console.print(message.bytes.utf8_lossy())
+}
+```
+
+`write_multipart(parts)` picks a boundary that's in none of the parts' headers or bodies. It fails with `UnwritableHeader` if a header wouldn't read back the same: one with a bad name, a CR or LF in its value, or a space or tab at either end of its value. It doesn't limit the headers' size, and it doesn't quote or encode anything, such as a file's name.
+
 ## Speed
 Time is linear in the input for each delimiter, whatever the delimiter's length and however the input is chunked. Each delimiter is sought separately, which suits a handful and not thousands. If you take out what's ready after each push, `next_piece` needs memory for about the largest chunk and the longest delimiter.
 

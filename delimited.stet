@@ -4,13 +4,13 @@ pub module
 
 must only panic explicitly
 
-part multipart_reader, promises, writer
+part multipart_reader, multipart_writer, promises, writer
 
 import system
 import ./src/boundary { Boundary, max_padding }
 import ./src/count { Countdown }
 import ./src/delimiters { DelimiterSearch }
-import ./src/headers { parse_headers }
+import ./src/headers { format_headers, parse_headers }
 import ./src/line { LineSearch, line_endings }
 import ./src/part_search { HeaderSearch, find_content_end }
 import ./src/rules { has_same_members, is_body, is_longest_match, is_undecided }

@@ -35,3 +35,29 @@ pub fn parse_headers(block: [u8]) -> List<Header>? {
   // A value can only be trimmed once all of its lines are known.
   headers.map(header => Header { name: header.name, value: header.value.trim_chars(blanks) })
 }
+
+// The header with this name wouldn't read back the same.
+pub data UnwritableHeader { name: Text }
+
+UnwritableHeader is Shown {
+  fn text(self) -> Text { "the header \"{@name}\" wouldn't read back the same" }
+}
+
+fn Header.is_writable(self) -> Bool {
+  is_name(@name) and not has_line_break(@value) and @value.trim_chars(blanks).size == @value.size
+}
+
+// Returns a line for each header, and then the empty line.
+pub fn format_headers(headers: [Header]) -> List<u8> fails UnwritableHeader {
+  var block = List<u8>()
+  for header in headers {
+    if not header.is_writable() { fail UnwritableHeader { name: header.name } }
+    block.extend(header.name)
+    block.extend(": ")
+    block.extend(header.value)
+    block.extend("\r\n")
+  }
+
+  block.extend("\r\n")
+  block
+}

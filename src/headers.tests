@@ -32,3 +32,14 @@ test "a lone CR or LF is refused" {
   block = each("A: 1\nC: 2", "A: 1\rC: 2", "A: 1\r", "A: 1\r\r\n\r\n", "A: 1\r\n \n", "\n", "\r")
   expect parse_headers(block) is none
 }
+
+test "a header is refused exactly when it wouldn't read back the same" {
+  name = each("A", "", "A C", "A:", " A", "A\r\nC", "--", "é", "\u{7f}")
+  value = each("", "1", "a: b\tc", " 1", "1\t", " ", "1\r", "\n", "1\r\n 2", "1\r\nC: 2", "\u{c}é")
+  block = "{name}: {value}\r\n\r\n"
+  if parse_headers(block) == some([header(name, value)]) {
+    expect format_headers([header(name, value)]) == block
+  } else {
+    expect format_headers([header("Z", "0"), header(name, value)]) fails UnwritableHeader { .. }
+  }
+}
