@@ -129,6 +129,27 @@ fn main() {
 
 `write_multipart(parts)` picks a boundary that's in none of the parts' headers or bodies. It fails with `UnwritableHeader` if a header wouldn't read back the same: one with a bad name, a CR or LF in its value, or a space or tab at either end of its value. It doesn't limit the headers' size, and it doesn't quote or encode anything, such as a file's name.
 
+For a file that's too large for memory, give a `MultipartWriter` the boundary, and send what each step returns.
+
+```stet
+import uuid
+import you/delimited { Header, MultipartWriter }
+
+fn main() {
+  // Nobody can guess a random boundary, so no file is refused for holding it.
+  boundary = "{uuid.v4(Random.bytes(16))}"
+  var writer = MultipartWriter(boundary)
+  field = Header { name: "Content-Disposition", value: `form-data; name=file; filename="a.txt"` }
+  send(writer.start_part([field]))
+  for piece in ["hel", "lo"] { send(writer.write_body(piece)) }
+  send(writer.close())
+}
+
+fn send(bytes: [u8]) { Console.print(bytes.utf8_lossy()) }
+```
+
+Its boundary and headers follow the same rules. A step also fails with `OutOfOrder` if it's a body piece before any part, or comes after `close`, and with `BoundaryInPart` if it would put `--` and the boundary inside a part, even across pieces. A refusal leaves the writer as it was.
+
 ## Speed
 Time is linear in the input for each delimiter, whatever the delimiter's length and however the input is chunked. Each delimiter is sought separately, which suits a handful and not thousands. If you take out what's ready after each push, `next_piece` needs memory for about the largest chunk and the longest delimiter.
 

@@ -24,6 +24,9 @@ pub fn Boundary.new(boundary: [u8]) -> Boundary fails BadBoundary {
   Boundary { delimiter: "\r\n--".bytes + boundary }
 }
 
+// Two dashes and the boundary.
+pub fn Boundary.dashed(self) -> [u8] { @delimiter[2..] }
+
 // What starts at some place in the input.
 pub type Verdict =
   | content           // No boundary line does.
@@ -37,7 +40,7 @@ pub type Verdict =
 // It looks no further than the longest boundary line, so asking again after each push is cheap.
 pub fn Boundary.judge(self, text: [u8], is_first: Bool, is_final: Bool) -> Verdict {
   ran_out: Verdict = if is_final { :content } else { :undecided }
-  front = if is_first and text.starts_with("-") { @delimiter[2..] } else { @delimiter[..] }
+  front = if is_first and text.starts_with("-") { @dashed() } else { @delimiter[..] }
   if not text.starts_with(front) {
     return if front.starts_with(text) { ran_out } else { :content }
   }

@@ -1,4 +1,7 @@
-import delimited { Header, MultipartReader, Part, UnwritableHeader, write_multipart }
+import delimited {
+  BadBoundary, BoundaryInPart, Header, MultipartReader, MultipartWriter, OutOfOrder, Part,
+  UnwritableHeader, write_multipart,
+}
 import ./outcome { Outcome, ReadPart, header, read }
 
 test "the chosen boundary is in no header or body" {
@@ -20,6 +23,43 @@ test "a message with no parts is just its closing line" {
 test "a header that wouldn't read back the same is refused" {
   bad = each(header("A", "1\r\nC: 2"), header("A", " 1"), header("A C", "1"), header("A:", "1"))
   expect write_multipart([Part { headers: [bad], body: "" }]) fails UnwritableHeader { .. }
+
+  var writer = MultipartWriter("B")
+  expect writer.start_part([bad]) fails UnwritableHeader { .. }
+}
+
+test "a step is refused if it's out of order, or would put the boundary in a part" {
+  var writer = MultipartWriter("B")
+  expect writer.write_body(each("x", "")) fails OutOfOrder {}
+  expect writer.start_part([header("A", "--B")]) fails BoundaryInPart {}
+
+  var written = writer.start_part([])
+  written += writer.write_body("x-")
+  expect writer.write_body("-B") fails BoundaryInPart {}
+  written += writer.write_body("-C")
+  written += writer.close()
+  expect written == "--B\r\n\r\nx--C\r\n--B--\r\n"
+
+  expect writer.start_part([]) fails OutOfOrder {}
+  expect writer.write_body("x") fails OutOfOrder {}
+  expect writer.close() fails OutOfOrder {}
+}
+
+test "a boundary is noticed across a header's name and value" {
+  var writer = MultipartWriter("A: 1")
+  expect writer.start_part([header("--A", "1")]) fails BoundaryInPart {}
+}
+
+test "the longest boundary is noticed across pieces of any size" {
+  boundary = "a".repeat(70)
+  var writer = MultipartWriter(boundary)
+  _ = writer.start_part([])
+  for piece in "xx--{boundary[1..]}".bytes.chunks(each(1..75)) { _ = writer.write_body(piece) }
+  expect writer.write_body("a") fails BoundaryInPart {}
+}
+
+test "the writer checks its boundary" {
+  expect MultipartWriter(each("", "a ", "a\n", "a".repeat(71))) fails BadBoundary {}
 }
 
 // Parts are built from these, so that they often hold a boundary line, or a piece of one.
@@ -72,4 +112,60 @@ test "written parts are read back as they were" (drafts: List<Draft>, chunk_size
 test "any bytes that are accepted are read back as they were" (part: Part, chunk_size: u8) {
   message = write_multipart([part]) catch UnwritableHeader(_) { return }
   expect_read_back(message.bytes, message.boundary, [part], chunk_size)
+}
+
+type Step = start_part(List<List<Scrap>>) | write_body(List<Scrap>) | close
+
+fn plain_part(part: Part) -> List<u8> {
+  lines = part.headers.flat_map(header => concat([header.name, ": ", header.value, "\r\n"]))
+  concat([lines, "\r\n", part.body])
+}
+
+// The plain version keeps every part whole, and looks through all of it after each step.
+test "writing in pieces refuses what a plain version does, and reads back" (
+  steps: List<Step>,
+  chunk_size: u8,
+) {
+  boundary = each("B", "-", "-B", "Boundary0", " B", "B: B")
+  var writer = MultipartWriter(boundary), written = List<u8>()
+  var parts = List<Part>(), is_closed = false
+  for step in steps + [:close] {
+    var wanted = copy parts, is_in_order = not is_closed
+    match step {
+      :start_part(headers) => wanted.push(Part { headers: headers.map(header_of), body: [] })
+      :write_body(scraps) => if edit wanted.last() is some(part) {
+        part.body.extend(text_of(scraps))
+      } else {
+        is_in_order = false
+      }
+      :close => {}
+    }
+
+    is_safe = wanted.all(part => not plain_part(part).contains("--{boundary}"))
+    written += take_step(edit writer, step) catch refusal {
+      expect if is_in_order {
+        not is_safe and refusal is BoundaryInPart(_)
+      } else {
+        refusal is OutOfOrder(_)
+      }
+
+      continue
+    }
+
+    expect is_in_order and is_safe
+    parts = wanted
+    is_closed = step is :close
+  }
+
+  lines = parts.flat_map(part => concat(["--{boundary}\r\n", plain_part(part), "\r\n"]))
+  expect written == concat([lines, "--{boundary}--\r\n"])
+  expect_read_back(written, boundary, parts, chunk_size)
+}
+
+fn take_step(edit writer: MultipartWriter, step: Step) -> List<u8> {
+  match step {
+    :start_part(headers) => writer.start_part(headers.map(header_of))
+    :write_body(scraps) => writer.write_body(text_of(scraps))
+    :close => writer.close()
+  }
 }
