@@ -2,7 +2,10 @@
 // speeds.
 
 import cores
-import delimited { Delimiters, Reader, TooLong, join }
+import delimited {
+  Delimiters, Header, MultipartReader, MultipartWriter, Part, Reader, TooLong, join,
+  write_multipart,
+}
 import random { Rng }
 import tasks
 
@@ -423,6 +426,150 @@ fn check_writer() {
   )
 }
 
+// Counts the parts that end, and the bytes of preamble and body.
+fn take_events(edit reader: MultipartReader, edit totals: Totals) {
+  loop {
+    match reader.next() {
+      :preamble(piece) | :body(piece) => totals.body_bytes += piece.size
+      :part_end(_) => totals.sections += 1
+      :preamble_end(_) | :headers(_, _) => {}
+      :message_end | :cut_off | :needs_input => return
+    }
+  }
+}
+
+// Reads `front`, then `times` copies of `middle` in chunks of `chunk_size`, and then a closing
+// line.
+fn check_multipart(
+  name: Str,
+  front: Str,
+  middle: Str,
+  times: Int,
+  chunk_size: Int,
+  expected: Totals,
+  limits: tasks.Limits = tasks.Limits { ..linear_time, memory: 2 * megabyte },
+  max_headers_size: Size = 16_384,
+) {
+  check_within(limits, name, times * middle.size, expected, () => {
+    var reader = MultipartReader("B", max_headers_size), totals = Totals {}
+    reader.push(front)
+    for _ in 0..times {
+      for chunk in middle.bytes.chunks(chunk_size) {
+        reader.push(chunk)
+        take_events(edit reader, edit totals)
+      }
+    }
+
+    reader.push("\r\n--B--\r\n")
+    take_events(edit reader, edit totals)
+    totals
+  })
+}
+
+fn check_hostile_multipart() {
+  empty_parts = "\r\n--B\r\n".repeat(200_000)
+  check_multipart(
+    "200,000 empty parts in one chunk",
+    "",
+    empty_parts,
+    1,
+    empty_parts.size,
+    Totals { sections: 200_000 },
+    limits: linear_time,
+  )
+
+  near_miss = "\r\n--B" + " ".repeat(64) + "x"
+  check_multipart(
+    "padded near misses, a byte at a time",
+    "--B\r\n\r\n",
+    near_miss,
+    100_000,
+    1,
+    Totals { sections: 1, body_bytes: 100_000 * near_miss.size },
+  )
+
+  returns = "\r".repeat(64 * kilobyte)
+  check_multipart("a preamble of nothing but CR", "", returns, kilobyte, returns.size, Totals {
+    body_bytes: 64 * megabyte,
+  })
+
+  full = "\r\n--B\r\n" + "A:\r\n".repeat(4095) + "\r\nx"
+  check_multipart("parts with all the headers that fit", "", full, 2000, 1000, Totals {
+    sections: 2000,
+    body_bytes: 2000,
+  })
+
+  check_multipart(
+    "a header of 4 million lines, a byte at a time",
+    "--B\r\nA:",
+    "\r\n x",
+    4_000_000,
+    1,
+    Totals { sections: 1 },
+    limits: linear_time,
+    max_headers_size: Size.largest(),
+  )
+}
+
+data WrongBytes { at: Int }
+
+// The body is one block of noise, again and again, so each piece that's read can be compared.
+fn check_streamed_multipart() {
+  var rng = random.new(1)
+  noise = rng.bytes(64 * kilobyte - 3) + "\r\n-".bytes
+  repeated = noise + noise + noise
+  size = 512 * megabyte
+  check_within(
+    tasks.Limits { memory: 2 * megabyte },
+    "writing 512 MB in pieces, straight into a reader",
+    size,
+    Totals { sections: 1, body_bytes: size },
+    () => {
+      var writer = MultipartWriter("B"), reader = MultipartReader("B"), totals = Totals {}
+      reader.push(writer.start_part([]))
+      pieces = size / noise.size
+      for index in 0..=pieces {
+        reader.push(if index < pieces { writer.write_body(noise) } else { writer.close() })
+        loop {
+          match reader.next() {
+            :body(piece) => {
+              at = totals.body_bytes
+              if not repeated[at % noise.size..].starts_with(piece) { fail WrongBytes { at } }
+              totals.body_bytes += piece.size
+            }
+            :part_end(_) => totals.sections += 1
+            :preamble(_) | :preamble_end(_) | :headers(_, _) => {}
+            :message_end | :cut_off | :needs_input => break
+          }
+        }
+      }
+
+      totals
+    },
+  )
+}
+
+fn check_whole_multipart() {
+  parts = List.filled_by(1_000_000, n => Part {
+    headers: [Header { name: "Boundary{n.zero_pad(6)}", value: "v" }],
+    body: "--Boundary{n.zero_pad(7)}".bytes,
+  })
+
+  check_within(
+    linear_time,
+    "writing and reading a million parts that guess",
+    57 * parts.size,
+    Totals { sections: parts.size, body_bytes: 17 * parts.size },
+    () => {
+      message = write_multipart(parts)
+      var reader = MultipartReader(message.boundary), totals = Totals {}
+      reader.push(message.bytes)
+      take_events(edit reader, edit totals)
+      totals
+    },
+  )
+}
+
 fn main() {
   // These come first, since they're the quickest to name a search that has become quadratic.
   check_rebuilt_delimiters()
@@ -434,4 +581,7 @@ fn main() {
   check_small_memory()
   check_kept_after_large_chunks()
   check_kept_checksums()
+  check_hostile_multipart()
+  check_streamed_multipart()
+  check_whole_multipart()
 }
