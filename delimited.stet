@@ -4,7 +4,7 @@ pub module
 
 must only panic explicitly
 
-part multipart_reader, multipart_writer, promises, writer
+part multipart_promises, multipart_reader, multipart_writer, promises, writer
 
 import system
 import ./src/boundary { Boundary, max_padding }

@@ -14,6 +14,10 @@ pub type MultipartReader {
   max_headers_size: Size,
   stage: Stage,
 }
+  claim @input.countdown() is none
+  claim every pub method except [push] { @bytes_kept() <= (old self).bytes_kept() }
+  claim every pub method { @has_settings_of(old self) }
+  claim every pub method except [next] { identical(@stage, old @stage) }
 
 type Stage = start | preamble | headers(HeaderSearch) | body | closed | failed(BadMultipart)
 
@@ -55,18 +59,26 @@ BadMultipart is Shown {
 // counts their empty line.
 pub fn MultipartReader.new(boundary: [u8], max_headers_size: Size = 16_384) -> MultipartReader
     fails BadBoundary {
+  claim if succeeds { result.unread().is_empty() and not result.is_finished() }
+
   MultipartReader { input: Reader(), boundary: Boundary(boundary), max_headers_size, stage: :start }
 }
 
 // Adds the next chunk of the input. An empty chunk doesn't mean that the input has ended.
 pub fn MultipartReader.push(edit self, chunk: [u8]) {
   require not @is_finished()
+  claim @unread() == (old self).unread() + chunk and not @is_finished()
+  claim @bytes_kept() <= 2 * (old self).unread().size + chunk.size
 
   @input.push(chunk)
 }
 
 // Marks the end of the input, so that nothing more is held back.
-pub fn MultipartReader.finish(edit self) { @input.finish() }
+pub fn MultipartReader.finish(edit self) {
+  claim @unread() == (old self).unread() and @is_finished()
+
+  @input.finish()
+}
 
 pub fn MultipartReader.is_finished(self) -> Bool { @input.is_finished }
 
@@ -75,6 +87,22 @@ pub fn MultipartReader.unread(self) -> [u8] { @input.unread() }
 
 // Returns the next thing that's certain. `:message_end`, `:cut_off` and a failure all repeat.
 pub fn MultipartReader.next(edit self) -> MultipartEvent fails BadMultipart {
+  spec unread = (old self).unread()
+
+  claim terminates
+  claim if succeeds { result.bytes() + @unread() == unread } else { @unread() == unread }
+  claim @is_finished() == (old self).is_finished()
+
+  // A failure repeats.
+  claim if fails problem { @failure() == some(problem) } else { @failure() is none }
+  claim if (old self).failure() is some(earlier) { fails problem and problem == earlier }
+
+  // No message can make it hold more than a part's headers and most of a boundary line.
+  claim if succeeds and result is :needs_input {
+    not @is_finished()
+      and @unread().size < 142 + if @stage is :headers(_) { @max_headers_size } else { 0 }
+  }
+
   match @stage {
     :start | :preamble | :body => @next_content()
     :headers(search) => @next_headers(search)
@@ -131,5 +159,7 @@ fn MultipartReader.stop_at(edit self, problem: BadMultipart) -> BadMultipart {
 }
 
 fn MultipartReader.release(edit self, size: Size) -> List<u8> {
+  proved require size <= @unread().size
+
   @input.release(size, ends_section: false)
 }

@@ -39,6 +39,9 @@ pub type Verdict =
 //
 // It looks no further than the longest boundary line, so asking again after each push is cheap.
 pub fn Boundary.judge(self, text: [u8], is_first: Bool, is_final: Bool) -> Verdict {
+  claim if result is :line(size, _) { 0 < size <= text.size }
+  claim if result is :undecided { not is_final and text.size < 142 }
+
   ran_out: Verdict = if is_final { :content } else { :undecided }
   front = if is_first and text.starts_with("-") { @dashed() } else { @delimiter[..] }
   if not text.starts_with(front) {

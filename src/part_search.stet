@@ -13,6 +13,12 @@ pub fn find_content_end(
   is_first: Bool,
   is_final: Bool,
 ) -> (Size, Verdict) {
+  claim result.0 <= unread.size and result.1 is not :content
+  claim if result.1 is :line(size, _) { 0 < size <= unread.size - result.0 }
+  claim if result.1 is :undecided {
+    unread.size - result.0 < if is_final { 1 } else { 142 }
+  }
+
   var at = 0
   while at < unread.size {
     verdict = boundary.judge(unread[at..], is_first and at == 0, is_final)
@@ -39,6 +45,9 @@ pub fn HeaderSearch.find(
   is_final: Bool,
   max_size: Size,
 ) -> HeadersEnd {
+  claim if result is :complete(size) { size <= unread.size and size <= max_size }
+  claim if result is :undecided { unread.size < max_size + 142 }
+
   end = min(max_size + 1, unread.size)
   while @checked < end {
     // A boundary line comes first, since it can take the CR LF of what looks like an empty line.
@@ -58,5 +67,7 @@ pub fn HeaderSearch.find(
 }
 
 fn is_empty_line(part: [u8], at: Size) -> Bool {
+  require at <= part.size
+
   part[at..].starts_with("\r\n") and (at == 0 or part[..at].ends_with("\r\n"))
 }
