@@ -15,6 +15,9 @@ pub type MultipartReader {
   stage: Stage,
 }
   claim @input.countdown() is none
+  claim if @stage is :headers(search) {
+    search.is_sound(@boundary, @unread(), @is_finished(), @max_headers_size)
+  }
   claim every pub method except [push] { @bytes_kept() <= (old self).bytes_kept() }
   claim every pub method { @has_settings_of(old self) }
   claim every pub method except [next] { identical(@stage, old @stage) }
@@ -59,7 +62,13 @@ BadMultipart is Shown {
 // counts their empty line.
 pub fn MultipartReader.new(boundary: [u8], max_headers_size: Size = 16_384) -> MultipartReader
     fails BadBoundary {
+  claim succeeds == is_boundary(boundary)
   claim if succeeds { result.unread().is_empty() and not result.is_finished() }
+  claim if succeeds {
+    result.stage is :start
+      and result.max_headers_size == max_headers_size
+      and result.boundary.delimiter == "\r\n--".bytes + boundary
+  }
 
   MultipartReader { input: Reader(), boundary: Boundary(boundary), max_headers_size, stage: :start }
 }
@@ -93,6 +102,19 @@ pub fn MultipartReader.next(edit self) -> MultipartEvent fails BadMultipart {
   claim if succeeds { result.bytes() + @unread() == unread } else { @unread() == unread }
   claim @is_finished() == (old self).is_finished()
 
+  // The answer is right whatever comes later, so it can't depend on where the chunks end.
+  claim every input: [u8] {
+    if may_become(unread, @is_finished(), input) {
+      if succeeds { (old self).is_right_event(result, @stage, input) }
+    }
+  }
+
+  claim every input: [u8] {
+    if may_become(unread, @is_finished(), input) {
+      if fails problem { (old self).is_right_failure(problem, input) }
+    }
+  }
+
   // A failure repeats.
   claim if fails problem { @failure() == some(problem) } else { @failure() is none }
   claim if (old self).failure() is some(earlier) { fails problem and problem == earlier }
@@ -112,10 +134,12 @@ pub fn MultipartReader.next(edit self) -> MultipartEvent fails BadMultipart {
 }
 
 fn MultipartReader.next_content(edit self) -> MultipartEvent fails BadMultipart {
-  is_body = @stage is :body
+  proved require @stage is :start | :preamble | :body
+
+  is_in_part = @stage is :body
   (size, verdict) = find_content_end(@boundary, @unread(), @stage is :start, @is_finished())
   if size > 0 {
-    if is_body { return :body(@release(size)) }
+    if is_in_part { return :body(@release(size)) }
     @stage = :preamble
     return :preamble(@release(size))
   }
@@ -124,7 +148,7 @@ fn MultipartReader.next_content(edit self) -> MultipartEvent fails BadMultipart 
     :line(line_size, is_closing) => {
       line = @release(line_size)
       @stage = if is_closing { :closed } else { :headers(HeaderSearch()) }
-      if is_body { :part_end(line) } else { :preamble_end(line) }
+      if is_in_part { :part_end(line) } else { :preamble_end(line) }
     }
     :too_much_padding => fail @stop_at(:too_much_padding)
     :content | :undecided => @out_of_input()
@@ -133,6 +157,8 @@ fn MultipartReader.next_content(edit self) -> MultipartEvent fails BadMultipart 
 
 fn MultipartReader.next_headers(edit self, take search: HeaderSearch) -> MultipartEvent
     fails BadMultipart {
+  proved require @stage is :headers(current) and identical(current, search)
+
   match search.find(@boundary, @unread(), @is_finished(), @max_headers_size) {
     :complete(size) => {
       parsed = parse_headers(@unread()[..size]) else fail @stop_at(:bad_header)
@@ -159,7 +185,7 @@ fn MultipartReader.stop_at(edit self, problem: BadMultipart) -> BadMultipart {
 }
 
 fn MultipartReader.release(edit self, size: Size) -> List<u8> {
-  proved require size <= @unread().size
+  proved require size <= @unread().size and @stage is not :headers(_)
 
   @input.release(size, ends_section: false)
 }

@@ -1,5 +1,7 @@
 // A multipart message's boundary, and the lines that it's written in.
 
+import ./multipart_rules { is_boundary, may_become, verdict_of }
+
 const max_boundary_size = 70
 
 // The most spaces and tabs that a boundary line may have.
@@ -9,6 +11,7 @@ pub const blanks = ascii_set(" \t")
 
 // `delimiter` is CR LF, two dashes and the boundary, which is how a boundary line starts.
 pub type Boundary { pub readonly delimiter: List<u8> } where 5 <= delimiter.size <= 74
+  claim appears_at(@delimiter, "\r\n--", 0)
 
 pub data BadBoundary {}
 
@@ -19,6 +22,9 @@ BadBoundary is Shown {
 }
 
 pub fn Boundary.new(boundary: [u8]) -> Boundary fails BadBoundary {
+  claim succeeds == is_boundary(boundary)
+  claim if succeeds { result.delimiter == "\r\n--".bytes + boundary }
+
   if not (1 <= boundary.size <= max_boundary_size) { fail BadBoundary {} }
   if boundary.any(byte => byte is not ' '..='~') or boundary.ends_with(" ") { fail BadBoundary {} }
   Boundary { delimiter: "\r\n--".bytes + boundary }
@@ -39,6 +45,12 @@ pub type Verdict =
 //
 // It looks no further than the longest boundary line, so asking again after each push is cheap.
 pub fn Boundary.judge(self, text: [u8], is_first: Bool, is_final: Bool) -> Verdict {
+  claim every input: [u8] {
+    if may_become(text, is_final, input) and result is not :undecided {
+      result == verdict_of(self, input, is_first)
+    }
+  }
+
   claim if result is :line(size, _) { 0 < size <= text.size }
   claim if result is :undecided { not is_final and text.size < 142 }
 

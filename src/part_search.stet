@@ -4,6 +4,7 @@
 // judging one never reads far past the next, and the time is linear.
 
 import ./boundary { Boundary, Verdict }
+import ./multipart_rules { end_of_headers, is_content, may_become, verdict_at }
 
 // Returns how many bytes are certain to be preamble or body, and what comes after them. That's
 // `:undecided` if nothing does.
@@ -19,9 +20,20 @@ pub fn find_content_end(
     unread.size - result.0 < if is_final { 1 } else { 142 }
   }
 
+  claim every input: [u8] {
+    if may_become(unread, is_final, input) {
+      is_content(boundary, input, result.0, is_first)
+        and (result.1 is :undecided or result.1 == verdict_at(boundary, input, result.0, is_first))
+    }
+  }
+
   var at = 0
   while at < unread.size {
-    verdict = boundary.judge(unread[at..], is_first and at == 0, is_final)
+    invariant every input: [u8] {
+      if may_become(unread, is_final, input) { is_content(boundary, input, at, is_first) }
+    }
+
+    verdict = judge_at(boundary, unread, at, is_first, is_final)
     if verdict is not :content { return (at, verdict) }
     at += 1 + unread[at + 1..].find_or_end('\r')
   }
@@ -35,6 +47,22 @@ pub type HeadersEnd = complete(Size) | undecided | too_long | too_much_padding
 // are searched only once.
 pub type HeaderSearch { checked: Size }
 
+// Whatever comes after `unread`, starting from the front would find what starting from here does.
+pub spec fn HeaderSearch.is_sound(
+  self,
+  boundary: Boundary,
+  unread: [u8],
+  is_final: Bool,
+  max_size: Size,
+) -> Bool {
+  @checked <= unread.size and every input: [u8] {
+    if may_become(unread, is_final, input) {
+      end_of_headers(boundary, input, max_size, 0)
+        == end_of_headers(boundary, input, max_size, @checked)
+    }
+  }
+}
+
 pub fn HeaderSearch.new() -> HeaderSearch { HeaderSearch { checked: 0 } }
 
 // `unread` starts where the part does, and may only have grown since the last call.
@@ -47,11 +75,25 @@ pub fn HeaderSearch.find(
 ) -> HeadersEnd {
   claim if result is :complete(size) { size <= unread.size and size <= max_size }
   claim if result is :undecided { unread.size < max_size + 142 }
+  claim if (old self).is_sound(boundary, unread, is_final, max_size) {
+    @is_sound(boundary, unread, is_final, max_size) and every input: [u8] {
+      if may_become(unread, is_final, input) and (is_final or result is not :undecided) {
+        result == end_of_headers(boundary, input, max_size, 0)
+      }
+    }
+  }
+
+  // This holds whatever the checked bytes are, so it's false of a search that starts at the front.
+  claim @checked >= old @checked
 
   end = min(max_size + 1, unread.size)
   while @checked < end {
+    invariant if (old self).is_sound(boundary, unread, is_final, max_size) {
+      @is_sound(boundary, unread, is_final, max_size)
+    }
+
     // A boundary line comes first, since it can take the CR LF of what looks like an empty line.
-    match boundary.judge(unread[@checked..], is_first: false, is_final) {
+    match judge_at(boundary, unread, @checked, is_first: false, is_final) {
       :line(_, _) => return :complete(@checked)
       :undecided => return :undecided
       :too_much_padding => return :too_much_padding
@@ -60,14 +102,57 @@ pub fn HeaderSearch.find(
       }
     }
 
+    spec from = @checked + 1
     @checked += 1 + unread[@checked + 1..end].find_or_end('\r')
+    prove every input: [u8] {
+      if may_become(unread, is_final, input) {
+        end_of_headers(boundary, input, max_size, from)
+          == end_of_headers(boundary, input, max_size, @checked)
+      }
+    } by {
+      only_a_cr_ends_headers(boundary, input, max_size, from, @checked)
+    }
   }
 
   if @checked > max_size { :too_long } else { :undecided }
+}
+
+fn judge_at(boundary: Boundary, unread: [u8], at: Size, is_first: Bool, is_final: Bool) -> Verdict {
+  require at <= unread.size
+  claim every input: [u8] {
+    if may_become(unread, is_final, input) and result is not :undecided {
+      result == verdict_at(boundary, input, at, is_first)
+    }
+  }
+
+  prove every input: [u8] {
+    if may_become(unread, is_final, input) { may_become(unread[at..], is_final, input[at..]) }
+  }
+
+  boundary.judge(unread[at..], is_first and at == 0, is_final)
 }
 
 fn is_empty_line(part: [u8], at: Size) -> Bool {
   require at <= part.size
 
   part[at..].starts_with("\r\n") and (at == 0 or part[..at].ends_with("\r\n"))
+}
+
+proof fn only_a_cr_ends_headers(
+  boundary: Boundary,
+  part: [u8],
+  max_size: Size,
+  from: Int,
+  to: Int,
+) {
+  require 0 <= from <= to <= part.size,
+    to <= max_size + 1,
+    every at in from..to { part[at] != '\r' }
+  decreases to - from
+  claim end_of_headers(boundary, part, max_size, from)
+    == end_of_headers(boundary, part, max_size, to)
+
+  if from < to {
+    only_a_cr_ends_headers(boundary, part, max_size, from + 1, to)
+  }
 }
