@@ -1,4 +1,5 @@
-// The terms that the multipart reader's claims are stated in. None of this is compiled.
+// The terms that the multipart reader's and writers' claims are stated in. None of this is
+// compiled.
 
 part of delimited
 
@@ -82,4 +83,25 @@ spec fn MultipartReader.is_right_failure(self, problem: BadMultipart, input: [u8
     :closed => false
     :failed(earlier) => problem == earlier
   }
+}
+
+spec fn written_part(part: Part, boundary: [u8]) -> [u8] {
+  "--".bytes + boundary + "\r\n".bytes + header_block(part.headers) + part.body + "\r\n".bytes
+}
+
+spec fn written_parts(parts: [Part], boundary: [u8]) -> [u8] {
+  parts.flat_map(part => written_part(part, boundary))
+}
+
+// What a step writes before the boundary line that it starts.
+spec fn MultipartWriter.part_ending(self) -> [u8] {
+  if @progress is :in_part { "\r\n".bytes } else { [] }
+}
+
+// `tail` is the last `size` bytes of the part, or fewer that come just after an LF.
+spec fn is_tail_of(part: [u8], tail: [u8], size: Int) -> Bool {
+  tail.size <= size
+    and tail.size < part.size
+    and part[part.size - tail.size..] == tail
+    and (tail.size == size or part[part.size - tail.size - 1] == '\n')
 }

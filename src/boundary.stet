@@ -12,6 +12,7 @@ pub const blanks = ascii_set(" \t")
 // `delimiter` is CR LF, two dashes and the boundary, which is how a boundary line starts.
 pub type Boundary { pub readonly delimiter: List<u8> } where 5 <= delimiter.size <= 74
   claim appears_at(@delimiter, "\r\n--", 0)
+  claim every at in 2..@delimiter.size { @delimiter[at] != '\n' }
 
 pub data BadBoundary {}
 

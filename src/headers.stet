@@ -1,6 +1,7 @@
 // The form of a part's headers.
 
 import ./boundary { blanks }
+import ./multipart_rules { header_block, header_lines, is_safe_header }
 
 // Nothing is decoded, so a value may be any bytes but CR and LF.
 pub data Header { name: Text, value: List<u8> }
@@ -44,13 +45,20 @@ UnwritableHeader is Shown {
 }
 
 fn Header.is_writable(self) -> Bool {
+  claim result == is_safe_header(self)
+
   is_name(@name) and not has_line_break(@value) and @value.trim_chars(blanks).size == @value.size
 }
 
 // Returns a line for each header, and then the empty line.
 pub fn format_headers(headers: [Header]) -> List<u8> fails UnwritableHeader {
+  claim succeeds == every header in headers { is_safe_header(header) }
+  claim if succeeds { result == header_block(headers) }
+
   var block = List<u8>()
-  for header in headers {
+  for index, header in headers {
+    invariant block == header_lines(headers[..index])
+
     if not header.is_writable() { fail UnwritableHeader { name: header.name } }
     block.extend(header.name)
     block.extend(": ")

@@ -1,7 +1,8 @@
-// How a multipart message is read, when all of it is known. These terms never mention chunks, and
-// none of this is compiled.
+// How a multipart message is read and written, when all of it is known. These terms never mention
+// chunks, and none of this is compiled.
 
 import ./boundary { Boundary, Verdict }
+import ./headers { Header }
 import ./part_search { HeadersEnd }
 
 const spaces_and_tabs = ascii_set(" \t")
@@ -63,3 +64,21 @@ pub spec fn end_of_headers(boundary: Boundary, part: [u8], max_size: Size, at: I
 
   end_of_headers(boundary, part, max_size, at + 1)
 }
+
+// The name is one that a reader accepts, and the value has nothing that it would split at or trim.
+pub spec fn is_safe_header(header: Header) -> Bool {
+  header.name.size > 0
+    and (every byte in header.name.bytes { 33 <= byte <= 126 and byte != ':' })
+    and (every byte in header.value { byte != '\r' and byte != '\n' })
+    and if header.value.size > 0 {
+      not spaces_and_tabs.has(header.value[0])
+        and not spaces_and_tabs.has(header.value[header.value.size - 1])
+    }
+}
+
+pub spec fn header_lines(headers: [Header]) -> [u8] {
+  headers.flat_map(header => header.name.bytes + ": ".bytes + header.value + "\r\n".bytes)
+}
+
+// A part's headers as they're written, with their empty line.
+pub spec fn header_block(headers: [Header]) -> [u8] { header_lines(headers) + "\r\n".bytes }
