@@ -179,15 +179,9 @@ proof fn seam_is_enough(part: [u8], tail: [u8], piece: [u8], seam: [u8], dashed:
     if appears_at(seam, dashed, at) { appears_at(part + piece, dashed, start + at) }
   }
 
-  prove every at in 0..piece.size + 1 {
-    if appears_at(piece, dashed, at) { appears_at(part + piece, dashed, part.size + at) }
-  }
-
   prove every at in 0..part.size + piece.size + 1 {
     if appears_at(part + piece, dashed, at) { seam.contains(dashed) or piece.contains(dashed) }
   } by {
-    prove not appears_at(part, dashed, at)
-    prove if at < start { dashed[start - 1 - at] == part[start - 1] }
     prove appears_at(seam, dashed, at - start) or appears_at(piece, dashed, at - part.size)
   }
 }

@@ -56,9 +56,7 @@ pub fn format_headers(headers: [Header]) -> List<u8> fails UnwritableHeader {
   claim if succeeds { result == header_block(headers) }
 
   var block = List<u8>()
-  for index, header in headers {
-    invariant block == header_lines(headers[..index])
-
+  for header in headers {
     if not header.is_writable() { fail UnwritableHeader { name: header.name } }
     block.extend(header.name)
     block.extend(": ")

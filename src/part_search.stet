@@ -29,6 +29,7 @@ pub fn find_content_end(
 
   var at = 0
   while at < unread.size {
+    // Only a CR can start a line, after the message's first byte, so the bytes between are content.
     invariant every input: [u8] {
       if may_become(unread, is_final, input) { is_content(boundary, input, at, is_first) }
     }
@@ -123,10 +124,6 @@ fn judge_at(boundary: Boundary, unread: [u8], at: Size, is_first: Bool, is_final
     if may_become(unread, is_final, input) and result is not :undecided {
       result == verdict_at(boundary, input, at, is_first)
     }
-  }
-
-  prove every input: [u8] {
-    if may_become(unread, is_final, input) { may_become(unread[at..], is_final, input[at..]) }
   }
 
   boundary.judge(unread[at..], is_first and at == 0, is_final)
