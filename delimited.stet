@@ -13,7 +13,8 @@ import ./src/delimiters { DelimiterSearch }
 import ./src/headers { format_headers, parse_headers }
 import ./src/line { LineSearch, line_endings }
 import ./src/multipart_rules {
-  end_of_headers, header_block, is_boundary, is_content, is_safe_header, may_become, verdict_at,
+  end_of_headers, header_block, is_boundary, is_content, is_safe_header, longest_line, may_become,
+  verdict_at,
 }
 import ./src/part_search { HeaderSearch, find_content_end }
 import ./src/rules { has_same_members, is_body, is_longest_match, is_undecided }

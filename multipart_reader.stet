@@ -122,7 +122,7 @@ pub fn MultipartReader.next(edit self) -> MultipartEvent fails BadMultipart {
   // No message can make it hold more than a part's headers and most of a boundary line.
   claim if succeeds and result is :needs_input {
     not @is_finished()
-      and @unread().size < 142 + if @stage is :headers(_) { @max_headers_size } else { 0 }
+      and @unread().size < longest_line + if @stage is :headers(_) { @max_headers_size } else { 0 }
   }
 
   match @stage {

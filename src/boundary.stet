@@ -1,6 +1,6 @@
 // A multipart message's boundary, and the lines that it's written in.
 
-import ./multipart_rules { is_boundary, may_become, verdict_of }
+import ./multipart_rules { is_boundary, longest_line, may_become, verdict_of }
 
 const max_boundary_size = 70
 
@@ -53,7 +53,7 @@ pub fn Boundary.judge(self, text: [u8], is_first: Bool, is_final: Bool) -> Verdi
   }
 
   claim if result is :line(size, _) { 0 < size <= text.size }
-  claim if result is :undecided { not is_final and text.size < 142 }
+  claim if result is :undecided { not is_final and text.size < longest_line }
 
   ran_out: Verdict = if is_final { :content } else { :undecided }
   front = if is_first and text.starts_with("-") { @dashed() } else { @delimiter[..] }

@@ -5,6 +5,9 @@ import ./boundary { Boundary, Verdict }
 import ./headers { Header }
 import ./part_search { HeadersEnd }
 
+// CR LF, two dashes, the boundary, two more dashes, the padding and CR LF.
+pub const longest_line = 2 + 2 + 70 + 2 + 64 + 2
+
 const spaces_and_tabs = ascii_set(" \t")
 
 pub spec fn is_boundary(boundary: [u8]) -> Bool {

@@ -4,7 +4,7 @@
 // judging one never reads far past the next, and the time is linear.
 
 import ./boundary { Boundary, Verdict }
-import ./multipart_rules { end_of_headers, is_content, may_become, verdict_at }
+import ./multipart_rules { end_of_headers, is_content, longest_line, may_become, verdict_at }
 
 // Returns how many bytes are certain to be preamble or body, and what comes after them. That's
 // `:undecided` if nothing does.
@@ -17,7 +17,7 @@ pub fn find_content_end(
   claim result.0 <= unread.size and result.1 is not :content
   claim if result.1 is :line(size, _) { 0 < size <= unread.size - result.0 }
   claim if result.1 is :undecided {
-    unread.size - result.0 < if is_final { 1 } else { 142 }
+    unread.size - result.0 < if is_final { 1 } else { longest_line }
   }
 
   claim every input: [u8] {
@@ -75,7 +75,7 @@ pub fn HeaderSearch.find(
   max_size: Size,
 ) -> HeadersEnd {
   claim if result is :complete(size) { size <= unread.size and size <= max_size }
-  claim if result is :undecided { unread.size < max_size + 142 }
+  claim if result is :undecided { unread.size < max_size + longest_line }
   claim if (old self).is_sound(boundary, unread, is_final, max_size) {
     @is_sound(boundary, unread, is_final, max_size) and every input: [u8] {
       if may_become(unread, is_final, input) and (is_final or result is not :undecided) {
