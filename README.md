@@ -145,6 +145,7 @@ fn main() {
   send(writer.close())
 }
 
+// A real program would write these to a socket or a file.
 fn send(bytes: [u8]) { Console.print(bytes.utf8_lossy()) }
 ```
 
@@ -158,6 +159,8 @@ The exception to linear time is a switch to another kind of section, or to other
 - If you switch away from a section that `next_whole` was waiting on, all that it had looked at is searched again. A `max_size` limits that.
 
 On one core, test/large.stet passed counted bodies at 24 GB/s, parts with two MIME delimiters at 6 GB/s or more, and 40-byte lines at 1 GB/s. A hostile input, where every byte is a section, ran at 15 MB/s.
+
+Reading multipart takes linear time, whatever the message. If you take out what's ready after each push, it needs memory for about the largest chunk and one part's headers. Writing a binary body straight into a reader ran at 3 GB/s, and the slowest hostile message, pushed a byte at a time, at 35 MB/s.
 
 ## What's proved
 Of each call (delimited.stet and writer.stet):
@@ -175,6 +178,15 @@ Of many calls together (proved.stet and laws/):
 - A section that's read whole is refused exactly when its body is longer than `max_size`, and can then be read in pieces.
 - A `Reader` that reads up to the boundary gives back exactly the parts that `join` wrote, in any chunks.
 
+Of multipart (multipart_reader.stet and multipart_writer.stet):
+- The events' bytes, followed by `unread()`, are exactly the bytes that were pushed. A failure releases nothing, and repeats.
+- Each event and failure is the right one for the whole input, whatever is pushed later, so chunking can't change where the preamble, headers, bodies or message end, or which failure comes. Headers are parsed from the right bytes, but the parsing itself is only tested.
+- When `next` asks for input, fewer than 142 bytes are unread, or that and `max_headers_size` among headers. It never asks after `finish()`, and it always comes to an end. Returned bytes don't pile up, just as in a `Reader`.
+- A boundary that you give is refused exactly when it breaks the rule above.
+- Both writers return exactly the format: for each part its boundary line, headers, an empty line, the body and CR LF, and then the closing line.
+- `write_multipart` fails exactly when a header has a bad name, a CR or LF, or a space or tab at an end of its value. Its boundary is in no part's headers or body.
+- A `MultipartWriter` refuses a step exactly when it's out of order, has such a header, or would put `--` and the boundary inside a part, across any pieces. A refusal changes nothing.
+
 Where the proofs stop:
 - The laws about sections are proved of a caller who pushes when the reader asks, and switches between sections. One who pushes ahead, or abandons a section, has the claims on each call.
 - No proof counts time. They say where a search stands, so one that read other bytes as well would be left to the tests.
@@ -188,5 +200,9 @@ A `push` after `finish()`, and a count or `max_size` that isn't a `Size`, are ch
 - That a small piece, and a reader that has gone on to small chunks, don't keep the room that a large chunk needed.
 - That switching after each field or each refusal in a large chunk stays fast, as do naming the same delimiters again and the writer.
 - That a boundary is short, and is still safe with MIME's `\r\n--` before it.
+- That a multipart message which was written reads back the same, and that `write_multipart`'s boundary is one that a reader accepts.
+- How headers are parsed, and which failure a writer names when it refuses.
+- That multipart events and failures come as soon as they're certain.
+- That reading multipart takes linear time and little real memory. test/large.stet tries hostile messages, and passes 512 MB from a writer to a reader in 2 MB.
 
-The reader is also compared with a plain version, on random mixes of sections and chunks, with a caller who pushes ahead or abandons sections, and on every short input for every pair of short delimiters.
+The reader is also compared with a plain version, on random mixes of sections and chunks, with a caller who pushes ahead or abandons sections, and on every short input for every pair of short delimiters. The multipart reader and `MultipartWriter` are compared with plain versions too, on random messages, chunks and steps.
