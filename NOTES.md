@@ -1,8 +1,7 @@
 # Notes
 
 ## Open questions about the spec
-- **Which result stands for a multipart message's first boundary line?** The ticket lists none, but has it read even when no headers follow. Here it's a result of its own, `:preamble_end`. Each later boundary line goes with the end of the part before it, so the message's end stands for no bytes.
-- **Does a boundary line with too much padding complete the headers before it?** The ticket doesn't say. Here it doesn't, even if it begins with what would have been their empty line. So the failure is for the padding, and those headers stay unread.
+- **What if a prefix is in no part, but would match across the end of one?** The ticket makes it the boundary, but rule 6 forbids that: with the prefix `----`, the part `one-` would be joined as `one-----`, and read back as `one`. Rule 6 wins, so on just those inputs `choose_boundary` and `join` add digits, here to make `----0`. `write_multipart` never needs to, since CR LF follows each of its parts.
 
 ## Rules that must always hold
 1. No byte is lost, repeated or reordered: the pieces and delimiters that I get add up to exactly what I fed in.
@@ -17,6 +16,8 @@
 10. A multipart message that I write reads back as the same headers and bodies, given room for the headers.
 11. However a multipart message is chunked, I get the same parts and the same failure, and what's returned and what's unread add up to exactly the input.
 12. If I take out what's ready, no multipart message, however hostile, makes reading take more than linear time, or memory that grows with its length.
+13. A picked boundary is my prefix followed by nothing but digits, and is in none of the parts.
+14. The same prefix and parts always get the same boundary.
 
 ## Other rules
 - An `expect_` call in the middle of a section abandons it. What was held back belongs to the new section.
@@ -27,11 +28,15 @@
 - Unfinished headers that are over their limit when the input ends fail as too long, and aren't reported as cut off.
 - A multipart failure leaves the headers or the boundary line at fault unread. What's pushed after a failure, or after the message's end, is kept as unread too.
 - A multipart writer can be closed with no parts. An empty body piece is out of order wherever any other would be.
+- While a boundary is in a part, it gets the digit that follows it least often there, and the lowest wins a tie. Occurrences that overlap all count.
+- If it would then match across the end of a part, it gets the lowest digit that spoils each such match, starting with the match that takes the fewest bytes of a part.
 
-The owner has settled these six as they were built:
+The owner has settled these eight as they were built:
 - LF and CR LF both end a line, and a lone CR is part of it. A protocol that needs exactly CR LF can ask for that as a delimiter.
 - If the input ends inside a section, the bytes that were held back are released. The caller is told that the input ended, never that the section did.
 - `join` writes the boundary after each part, the last included, with none of MIME's headers or dashes.
 - A search doesn't survive a switch. So each switch can cost as much as the longest delimiter, and giving up on `next_whole()` with no `max_size` again and again takes time that grows with the square of the chunk.
 - A count of zero ends at once, even after the input has ended, and goes on doing so until the next `expect_` call.
 - `next_whole` doesn't refuse a count over `max_size` until more than `max_size` bytes have come, since the input may be cut off sooner.
+- A multipart message's first boundary line is a result of its own, `:preamble_end`. Each later one goes with the end of the part before it, so the message's end stands for no bytes.
+- A boundary line with too much padding doesn't complete the headers before it, even if it begins with what would have been their empty line. The failure is for the padding, and those headers stay unread.
