@@ -17,6 +17,7 @@ import ./src/multipart_rules {
   verdict_at,
 }
 import ./src/part_search { HeaderSearch, find_content_end }
+import ./src/prefix { default_prefix }
 import ./src/rules { has_same_members, is_body, is_longest_match, is_undecided }
 import ./src/search { Search }
 

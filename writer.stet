@@ -2,36 +2,50 @@
 
 part of delimited
 
-// A boundary is this word and then some digits. Its first letter never comes again, so it can't
-// overlap itself. That's what keeps the end of a part and the start of the boundary after it from
-// adding up to an early match.
-const stem = "Boundary"
+// Build one with `Prefix("Acme")`, which fails unless that's 1 to 40 ASCII letters, digits, - or _.
+pub type Prefix = prefix.Prefix
+pub type BadPrefix = prefix.BadPrefix
 
 // `bytes` is each part followed by `boundary`, the last one included.
 pub data Joined { boundary: Text, bytes: List<u8> }
 
-// Returns a short word of ASCII letters and digits that's in none of the parts. Written after any
-// of them, it's first found exactly where it was written. The same parts get the same boundary, so
-// it's no secret, and is only safe for the parts that it was chosen for.
-pub fn choose_boundary(parts: [[u8]]) -> Text {
+// Returns the prefix, which is `Boundary` unless you give one, and any digits that it needs to be
+// in none of the parts. Written after any of them, it's first found exactly where it was written.
+// The same prefix and parts get the same boundary, so it's no secret, and is only safe for the
+// parts that it was chosen for.
+pub fn choose_boundary(parts: [[u8]], prefix: Prefix = default_prefix) -> Text {
   claim terminates
-  claim result.size > 0 and every byte in result.bytes { byte.is_letter() or byte.is_digit() }
+  claim result.size > 0 and adds_only_digits(result, prefix.word)
+  claim if is_alphanumeric(prefix.word) { is_alphanumeric(result) }
   claim every part in parts { not part.contains(result) }
   claim every part in parts { never_matches_early(result.bytes, part) }
 
-  // A word that's longer than every part is in none of them, so the search has to end.
-  longest = parts.max_by(part => part.size)?.size else 0
-  var boundary: Text = stem
-  while boundary.size <= longest and parts.any(part => part.contains(boundary)) {
-    // The only B is the first letter, so the boundary can't overlap itself.
-    invariant boundary.size > 0 and boundary[0] == 'B'
-    invariant every at in 1..boundary.size { boundary[at] != 'B' }
-    decreases longest - boundary.size
+  var boundary = absent_word(parts, prefix)
 
-    boundary.push(rarest_next_digit(parts, boundary))
+  // A word that overlaps itself can still match `shift` bytes early, as `--` does after `a-`. One
+  // more digit spoils that match, and can't make a new one.
+  for shift in 1..boundary.size {
+    if boundary.bytes.starts_with(boundary.bytes[shift..])
+        and parts.any(part => part.ends_with(boundary.bytes[..shift])) {
+      boundary.push(if boundary[boundary.size - shift] == '0' { '1' } else { '0' })
+    }
   }
 
   boundary
+}
+
+// Adds digits to the prefix until it's in none of the parts.
+fn absent_word(parts: [[u8]], prefix: Prefix) -> Text {
+  // A word that's longer than every part is in none of them, so the search has to end.
+  longest = parts.max_by(part => part.size)?.size else 0
+  var word = prefix.word
+  while word.size <= longest and parts.any(part => part.contains(word)) {
+    decreases longest - word.size
+
+    word.push(rarest_next_digit(parts, word))
+  }
+
+  word
 }
 
 // Adding this digit leaves at most a tenth of the occurrences of `prefix`, so even parts that were
@@ -44,11 +58,12 @@ fn rarest_next_digit(parts: [[u8]], prefix: [u8]) -> Ascii {
   for part in parts {
     var rest = part
     while rest.find_bytes(prefix) is some(at) {
-      rest = rest[at + prefix.size..]
-      if rest.first() is some(next) and next.is_digit() {
+      if rest.get(at + prefix.size) is some(next) and next.is_digit() {
         // The counts only rank the digits, and any digit is safe, so a count can stop at its limit.
         counts[next - '0'] = counts[next - '0'].saturating_add(1)
       }
+
+      rest = rest[at + 1..]  // The next occurrence may overlap this one.
     }
   }
 
@@ -61,12 +76,12 @@ fn rarest_next_digit(parts: [[u8]], prefix: [u8]) -> Ascii {
 }
 
 // Chooses a boundary, and writes it after each part. Reading up to that boundary gives them back.
-pub fn join(parts: [[u8]]) -> Joined {
+pub fn join(parts: [[u8]], prefix: Prefix = default_prefix) -> Joined {
   claim result.bytes == parts.flat_map(part => part + result.boundary.bytes)
   claim result.boundary.size > 0
   claim every part in parts { never_matches_early(result.boundary.bytes, part) }
 
-  boundary = choose_boundary(parts)
+  boundary = choose_boundary(parts, prefix)
   var bytes = List<u8>()
   for part in parts {
     bytes.extend(part)
@@ -80,4 +95,14 @@ pub fn join(parts: [[u8]]) -> Joined {
 // run across its end.
 pub spec fn never_matches_early(boundary: [u8], part: [u8]) -> Bool {
   every at in 0..part.size { not appears_at(part + boundary, boundary, at) }
+}
+
+// The boundary is the prefix, followed by nothing but digits.
+pub spec fn adds_only_digits(boundary: [u8], prefix: [u8]) -> Bool {
+  appears_at(boundary, prefix, 0)
+    and every at in prefix.size..boundary.size { boundary[at].is_digit() }
+}
+
+pub spec fn is_alphanumeric(word: [u8]) -> Bool {
+  every byte in word { byte.is_letter() or byte.is_digit() }
 }

@@ -1,4 +1,4 @@
-import delimited { Delimiters, Reader, choose_boundary, join }
+import delimited { BadPrefix, Delimiters, Joined, Prefix, Reader, choose_boundary, join }
 
 expect choose_boundary([]) == "Boundary"
 expect choose_boundary(["plain", ""]) == "Boundary"
@@ -57,4 +57,60 @@ test "parts that were made to defeat the search still get a short boundary" {
   every_guess = List.filled_by(1000, n => "Boundary{n.zero_pad(3)}").join("")
   expect choose_boundary([every_guess]) == "Boundary0000"
   expect choose_boundary(["Boundary" + "0".repeat(1000)]) == "Boundary1"
+}
+
+test "a prefix that's in no part is the boundary" {
+  acme = Prefix("Acme")
+  expect choose_boundary(["a", "b"], acme) == "Acme"
+  expect choose_boundary(["acme", "Boundary"], acme) == "Acme"
+  expect join(["a", "b"], acme) == Joined { boundary: "Acme", bytes: "aAcmebAcme" }
+  expect join(["one", "two"], Prefix("----")).bytes == "one----two----"
+}
+
+test "with no parts, a prefix is its own boundary" {
+  word = each("Acme", "x", "x".repeat(40))
+  expect choose_boundary([], Prefix(word)) == word
+  expect join([], Prefix(word)) == Joined { boundary: word, bytes: [] }
+}
+
+test "a bad prefix is refused, even with no parts" {
+  word = each("", "x".repeat(41), "a b", "a=b", "a\n", "é")
+  chosen = choose_boundary([], Prefix(word)) catch BadPrefix(_) { "refused" }
+  joined = join([], Prefix(word)).boundary catch BadPrefix(_) { "refused" }
+  expect chosen == "refused" and joined == "refused"
+}
+
+test "a prefix that's in a part gets digits" {
+  expect choose_boundary(["an Acme tool"], Prefix("Acme")) == "Acme0"
+  expect choose_boundary(["Acme0", "Acme1 Acme3"], Prefix("Acme")) == "Acme2"
+  expect join(["a70b", "c"], Prefix("7")) == Joined { boundary: "71", bytes: "a70b71c71" }
+}
+
+test "no prefix is the same as the prefix Boundary" {
+  expect join(["a", "b"]).bytes == "aBoundarybBoundary"
+  expect join(["a", "b"], Prefix("Boundary")).bytes == "aBoundarybBoundary"
+  expect choose_boundary(["a Boundary"], Prefix("Boundary")) == "Boundary0"
+}
+
+test "occurrences that overlap all count" {
+  expect choose_boundary(["aaa0"], Prefix("aa")) == "aa1"
+}
+
+test "a boundary that would match across the end of a part gets more digits" {
+  expect join(["one-", "two"], Prefix("----")).bytes == "one-----0two----0"
+  expect choose_boundary(["ab"], Prefix("aba")) == "aba0"
+  expect choose_boundary(["a0"], Prefix("00")) == "001"
+
+  // Here it's the first digit that makes the boundary overlap itself.
+  expect choose_boundary(["a0"], Prefix("0")) == "001"
+  expect choose_boundary(["0a"], Prefix("0a")) == "0a00"
+
+  // The digit that spoils the first match carries on the second.
+  expect choose_boundary(["a0a"], Prefix("a0aa0a")) == "a0aa0a0"
+  expect choose_boundary(["a0a", "a0aa0"], Prefix("a0aa0a")) == "a0aa0a00"
+}
+
+test "a part may end with the start of a prefix, if that makes no early match" {
+  expect choose_boundary(["Ac"], Prefix("Acme")) == "Acme"
+  expect choose_boundary(["a"], Prefix("aba")) == "aba"
 }
