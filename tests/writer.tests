@@ -114,3 +114,9 @@ test "a part may end with the start of a prefix, if that makes no early match" {
   expect choose_boundary(["Ac"], Prefix("Acme")) == "Acme"
   expect choose_boundary(["a"], Prefix("aba")) == "aba"
 }
+
+test "parts are read back as they were, whatever the prefix" (scraps: List<List<Scrap>>) {
+  parts = scraps.map(part_of)
+  joined = join(parts.map(part => part[..]), Prefix(each("----", "BB", "0", "101")))
+  expect read_back(joined.bytes, joined.boundary, 7) == parts
+}
