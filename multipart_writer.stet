@@ -9,8 +9,10 @@ pub data Part { headers: List<Header>, body: List<u8> }
 // `bytes` is a whole message, and `boundary` goes in its Content-Type.
 pub data Multipart { boundary: Text, bytes: List<u8> }
 
-// Writes the parts with a boundary that's in none of their headers or bodies.
-pub fn write_multipart(parts: [Part]) -> Multipart fails UnwritableHeader {
+// Writes the parts with a boundary that's in none of their headers or bodies. It's the prefix,
+// which is `Boundary` unless you give one, and any digits that it needs.
+pub fn write_multipart(parts: [Part], prefix: Prefix = default_prefix) -> Multipart
+    fails UnwritableHeader {
   claim terminates
   claim succeeds == every part in parts {
     every header in part.headers { is_safe_header(header) }
@@ -24,6 +26,7 @@ pub fn write_multipart(parts: [Part]) -> Multipart fails UnwritableHeader {
         + "--\r\n".bytes
   }
 
+  claim if succeeds { adds_only_digits(result.boundary, prefix.word) }
   claim if succeeds {
     every part in parts {
       not header_block(part.headers).contains(result.boundary.bytes)
@@ -32,7 +35,9 @@ pub fn write_multipart(parts: [Part]) -> Multipart fails UnwritableHeader {
   }
 
   blocks = parts.map(part => format_headers(part.headers))
-  chosen = choose_boundary(blocks.map(block => block[..]) + parts.map(part => part.body[..]))
+
+  // No boundary has a CR or LF, so none can match across the end of a block or a body.
+  chosen = absent_word(blocks.map(block => block[..]) + parts.map(part => part.body[..]), prefix)
   var bytes = List<u8>()
   for index, part in parts {
     invariant bytes == written_parts(parts[..index], chosen.bytes)

@@ -1,6 +1,6 @@
 import delimited {
-  BadBoundary, BoundaryInPart, Header, MultipartReader, MultipartWriter, OutOfOrder, Part,
-  UnwritableHeader, write_multipart,
+  BadBoundary, BadPrefix, BoundaryInPart, Header, Multipart, MultipartReader, MultipartWriter,
+  OutOfOrder, Part, Prefix, UnwritableHeader, write_multipart,
 }
 import ./outcome { Outcome, ReadPart, header, read }
 
@@ -18,6 +18,39 @@ test "the chosen boundary is in no header or body" {
 test "a message with no parts is just its closing line" {
   message = write_multipart([])
   expect message.bytes == "--{message.boundary}--\r\n"
+}
+
+test "a prefix that's in no part is the boundary" {
+  message = write_multipart([Part { headers: [header("A", "1")], body: "hi" }], Prefix("----Form"))
+  expect message.boundary == "----Form"
+  expect message.bytes == "------Form\r\nA: 1\r\n\r\nhi\r\n------Form--\r\n"
+}
+
+test "a prefix that's in a header or a body gets digits" {
+  part = Part { headers: [header("A", "Part_0")], body: "Part_1" }
+  message = write_multipart([part], Prefix("Part_"))
+  expect message.boundary == "Part_2"
+  expect message.bytes == "--Part_2\r\nA: Part_0\r\n\r\nPart_1\r\n--Part_2--\r\n"
+}
+
+test "a body may end with the start of a prefix that overlaps itself" {
+  parts = [Part { headers: [], body: "one-" }]
+  message = write_multipart(parts, Prefix("----"))
+  expect message.boundary == "----"
+  expect_read_back(message.bytes, message.boundary, parts, each(0, 99))
+}
+
+test "with no parts, a prefix is its own boundary" {
+  word = each("x", "x".repeat(40))
+  expect write_multipart([], Prefix(word)).boundary == word
+}
+
+fn write_with(word: Str, parts: [Part]) -> Multipart { write_multipart(parts, Prefix(word)) }
+
+test "a bad prefix is refused, even with no parts, and ahead of a bad header" {
+  word = each("", "x".repeat(41), "a b", "a=b", "a\n", "é")
+  expect write_with(word, []) fails BadPrefix {}
+  expect write_with(word, [Part { headers: [header("A:", "1")], body: "" }]) fails BadPrefix {}
 }
 
 test "a header that wouldn't read back the same is refused" {
@@ -98,7 +131,13 @@ test "written parts are read back as they were" (drafts: List<Draft>, chunk_size
     body: text_of(draft.body).bytes,
   })
 
-  message = write_multipart(parts)
+  word: Str? = each(none, "-", "----", "B", "0")
+  message = if word is some(given) {
+    write_multipart(parts, Prefix(given))
+  } else {
+    write_multipart(parts)
+  }
+
   for part in parts {
     expect not part.body.contains(message.boundary)
     expect part.headers.all(
