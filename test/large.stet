@@ -3,7 +3,7 @@
 
 import cores
 import delimited {
-  Delimiters, Header, MultipartReader, MultipartWriter, Part, Reader, TooLong, join,
+  Delimiters, Header, MultipartReader, MultipartWriter, Part, Prefix, Reader, TooLong, join,
   write_multipart,
 }
 import random { Rng }
@@ -570,6 +570,38 @@ fn check_whole_multipart() {
   )
 }
 
+// The longest prefix occurs at nearly every byte, and so does the prefix with a 0 added.
+fn check_overlapping_prefix() {
+  prefix = Prefix("0".repeat(40))
+  zeros = "0".repeat(16 * megabyte)
+  expected = Totals { sections: 1, body_bytes: zeros.size }
+  check_within(linear_time, "joining a part that's all prefix", zeros.size, expected, () => {
+    joined = join([zeros], prefix)
+    pump(reader_until(Delimiters([joined.boundary])), joined.bytes, 1, take_wholes)
+  })
+
+  check_within(linear_time, "the same, as multipart", zeros.size, expected, () => {
+    message = write_multipart([Part { headers: [], body: zeros.bytes }], prefix)
+    var reader = MultipartReader(message.boundary), totals = Totals {}
+    reader.push(message.bytes)
+    take_events(edit reader, edit totals)
+    totals
+  })
+
+  starts = List.filled_by(1_000_000, n => zeros.bytes[..n % 40])
+  size = starts.sum(start => start.size)
+  check_within(
+    linear_time,
+    "joining a million parts that start the prefix",
+    size,
+    Totals { sections: starts.size, body_bytes: size },
+    () => {
+      joined = join(starts, prefix)
+      pump(reader_until(Delimiters([joined.boundary])), joined.bytes, 1, take_wholes)
+    },
+  )
+}
+
 fn main() {
   // These come first, since they're the quickest to name a search that has become quadratic.
   check_rebuilt_delimiters()
@@ -584,4 +616,5 @@ fn main() {
   check_hostile_multipart()
   check_streamed_multipart()
   check_whole_multipart()
+  check_overlapping_prefix()
 }
