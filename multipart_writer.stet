@@ -27,6 +27,14 @@ pub fn write_multipart(parts: [Part], prefix: Prefix = default_prefix) -> Multip
   }
 
   claim if succeeds { adds_only_digits(result.boundary, prefix.word) }
+  claim if succeeds
+      and (every part in parts {
+        not header_block(part.headers).contains(prefix.word.bytes)
+          and not part.body.contains(prefix.word)
+      }) {
+    result.boundary == prefix.word
+  }
+
   claim if succeeds {
     every part in parts {
       not header_block(part.headers).contains(result.boundary.bytes)

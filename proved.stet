@@ -7,7 +7,7 @@ must only panic explicitly
 
 part laws/limits, laws/round_trip, laws/switching
 
-import ./delimited { Delimiters, Reader, TooLong, Whole, join, never_matches_early }
+import ./delimited { Delimiters, Prefix, Reader, TooLong, Whole, join, never_matches_early }
 import ./src/rules { is_body, is_longest_match, may_occur }
 
 // The delimiter is none if the input ended first.

@@ -40,7 +40,12 @@ test "sections of every kind follow one another" {
 }
 
 test "joined parts come back, even those that hold or begin a boundary" {
-  bodies =
-    join_and_split(["a Boundary", "", "Bound"], List.filled(40, Size(each(1, 7))), each(none, 5))
+  prefix = Prefix(each("Boundary", "dd"))
+  bodies = join_and_split(
+    ["a Boundary", "", "Bound"],
+    List.filled(40, Size(each(1, 7))),
+    each(none, 5),
+    prefix,
+  )
   expect bodies == ["a Boundary", "", "Bound"]
 }

@@ -19,16 +19,35 @@ pub fn choose_boundary(parts: [[u8]], prefix: Prefix = default_prefix) -> Text {
   claim if is_alphanumeric(prefix.word) { is_alphanumeric(result) }
   claim every part in parts { not part.contains(result) }
   claim every part in parts { never_matches_early(result.bytes, part) }
+  claim if every part in parts { never_matches_early(prefix.word, part) } { result == prefix.word }
 
   var boundary = absent_word(parts, prefix)
+  spec word = boundary
 
   // A word that overlaps itself can still match `shift` bytes early, as `--` does after `a-`. One
   // more digit spoils that match, and can't make a new one.
   for shift in 1..boundary.size {
+    invariant adds_only_digits(boundary, word)
+    invariant every part in parts {
+      every early in 1..shift { not matches_early_by(boundary, part, early) }
+    }
+
+    invariant if every part in parts { never_matches_early(word, part) } { boundary == word }
+
     if boundary.bytes.starts_with(boundary.bytes[shift..])
         and parts.any(part => part.ends_with(boundary.bytes[..shift])) {
+      prove every part in parts {
+        if part.ends_with(boundary.bytes[..shift]) { matches_early_by(boundary, part, shift) }
+      }
+
       boundary.push(if boundary[boundary.size - shift] == '0' { '1' } else { '0' })
     }
+  }
+
+  prove every part in parts {
+    not part.contains(boundary) and never_matches_early(boundary, part)
+  } by {
+    no_match_is_left(word, boundary, part)
   }
 
   boundary
@@ -36,10 +55,16 @@ pub fn choose_boundary(parts: [[u8]], prefix: Prefix = default_prefix) -> Text {
 
 // Adds digits to the prefix until it's in none of the parts.
 fn absent_word(parts: [[u8]], prefix: Prefix) -> Text {
+  claim adds_only_digits(result, prefix.word)
+  claim every part in parts { not part.contains(result) }
+  claim if every part in parts { not part.contains(prefix.word) } { result == prefix.word }
+
   // A word that's longer than every part is in none of them, so the search has to end.
   longest = parts.max_by(part => part.size)?.size else 0
   var word = prefix.word
   while word.size <= longest and parts.any(part => part.contains(word)) {
+    invariant adds_only_digits(word, prefix.word)
+    invariant if every part in parts { not part.contains(prefix.word) } { word == prefix.word }
     decreases longest - word.size
 
     word.push(rarest_next_digit(parts, word))
@@ -78,6 +103,7 @@ fn rarest_next_digit(parts: [[u8]], prefix: [u8]) -> Ascii {
 // Chooses a boundary, and writes it after each part. Reading up to that boundary gives them back.
 pub fn join(parts: [[u8]], prefix: Prefix = default_prefix) -> Joined {
   claim result.bytes == parts.flat_map(part => part + result.boundary.bytes)
+  claim result.boundary == choose_boundary(parts, prefix)
   claim result.boundary.size > 0
   claim every part in parts { never_matches_early(result.boundary.bytes, part) }
 
@@ -105,4 +131,21 @@ pub spec fn adds_only_digits(boundary: [u8], prefix: [u8]) -> Bool {
 
 pub spec fn is_alphanumeric(word: [u8]) -> Bool {
   every byte in word { byte.is_letter() or byte.is_digit() }
+}
+
+// Written after the part, the boundary also matches `shift` bytes before the part's end.
+spec fn matches_early_by(boundary: [u8], part: [u8], shift: Int) -> Bool {
+  appears_at(part + boundary, boundary, part.size - shift)
+}
+
+// A match that's earlier than these would put the whole word inside the part.
+proof fn no_match_is_left(word: [u8], boundary: [u8], part: [u8]) {
+  require appears_at(boundary, word, 0), not part.contains(word)
+  require every shift in 1..word.size { not matches_early_by(boundary, part, shift) }
+  claim not part.contains(boundary) and never_matches_early(boundary, part)
+
+  prove every at in 0..part.size { not appears_at(part + boundary, boundary, at) } by {
+    prove not appears_at(part, word, at)
+    prove not matches_early_by(boundary, part, part.size - at)
+  }
 }

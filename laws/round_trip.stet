@@ -7,12 +7,17 @@ pub data LeftOver {}
 
 // Joins the parts, and reads up to the boundary until the input ends. The reading only knows the
 // boundary and the bytes.
-pub fn join_and_split(parts: [[u8]], chunk_sizes: [Size], max_size: Size?) -> List<List<u8>> {
+pub fn join_and_split(
+  parts: [[u8]],
+  chunk_sizes: [Size],
+  max_size: Size?,
+  prefix: Prefix,
+) -> List<List<u8>> {
   claim succeeds
     and result.size == parts.size
     and every index, part in parts { result[index] == part }
 
-  joined = join(parts)
+  joined = join(parts, prefix)
   request = Request.until(Delimiters([joined.boundary]))
   var stream = Stream(joined.bytes, chunk_sizes), bodies = List<List<u8>>()
   stream.expect_request(request)
