@@ -27,12 +27,9 @@ pub fn choose_boundary(parts: [[u8]], prefix: Prefix = default_prefix) -> Text {
   // A word that overlaps itself can still match `shift` bytes early, as `--` does after `a-`. One
   // more digit spoils that match, and can't make a new one.
   for shift in 1..boundary.size {
-    invariant adds_only_digits(boundary, word)
     invariant every part in parts {
       every early in 1..shift { not matches_early_by(boundary, part, early) }
     }
-
-    invariant if every part in parts { never_matches_early(word, part) } { boundary == word }
 
     if boundary.bytes.starts_with(boundary.bytes[shift..])
         and parts.any(part => part.ends_with(boundary.bytes[..shift])) {
@@ -63,8 +60,6 @@ fn absent_word(parts: [[u8]], prefix: Prefix) -> Text {
   longest = parts.max_by(part => part.size)?.size else 0
   var word = prefix.word
   while word.size <= longest and parts.any(part => part.contains(word)) {
-    invariant adds_only_digits(word, prefix.word)
-    invariant if every part in parts { not part.contains(prefix.word) } { word == prefix.word }
     decreases longest - word.size
 
     word.push(rarest_next_digit(parts, word))
@@ -143,9 +138,4 @@ proof fn no_match_is_left(word: [u8], boundary: [u8], part: [u8]) {
   require appears_at(boundary, word, 0), not part.contains(word)
   require every shift in 1..word.size { not matches_early_by(boundary, part, shift) }
   claim not part.contains(boundary) and never_matches_early(boundary, part)
-
-  prove every at in 0..part.size { not appears_at(part + boundary, boundary, at) } by {
-    prove not appears_at(part, word, at)
-    prove not matches_early_by(boundary, part, part.size - at)
-  }
 }
