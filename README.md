@@ -55,7 +55,9 @@ Build a `Delimiters` once and reuse it. It fails if a delimiter is empty. A matc
 ## Writing
 `choose_boundary(parts)` returns a short word of letters and digits, such as `Boundary0`, that's in none of the parts. `join(parts)` chooses one and writes it after each part, so `join(["a", "b"])` has the `boundary` `Boundary` and the `bytes` `aBoundarybBoundary`. Reading up to that boundary gives the parts back.
 
-A boundary is predictable, and is only safe for the parts that it was chosen for. If you write headers or anything else between boundaries, make them part of the parts.
+To start a boundary with your own word, give `choose_boundary`, `join` or `write_multipart` a prefix, as in `join(parts, Prefix("Acme"))`. `Prefix(word)` fails with `BadPrefix` unless the word is 1 to 40 characters, each an ASCII letter, a digit, `-` or `_`. Its case matters. The boundary is the prefix itself, unless that's in a part, and then it gets digits. `choose_boundary` and `join` also add digits if it would match across the end of a part. So with the prefix `----`, the part `one-` gets `----0`, since `one-----` would read back as `one`. Always use the boundary that's returned.
+
+The same prefix and parts always get the same boundary. So a boundary is predictable, and is only safe for the parts that it was chosen for. If you write headers or anything else between boundaries, make them part of the parts.
 
 ## Reading multipart
 ```stet
@@ -115,19 +117,19 @@ After a failure or `:message_end`, all that you push piles up in `unread()`, so 
 
 ## Writing multipart
 ```stet
-import you/delimited { Header, Part, write_multipart }
+import you/delimited { Header, Part, Prefix, write_multipart }
 
 fn main() {
   field = Header { name: "Content-Disposition", value: "form-data; name=greeting" }
-  message = write_multipart([Part { headers: [field], body: "hello" }])
+  message = write_multipart([Part { headers: [field], body: "hello" }], Prefix("----Form"))
 
-  // Send these as the request's Content-Type and its body.
+  // Send these as the request's Content-Type and its body. Here the boundary is ----Form.
   Console.print("multipart/form-data; boundary={message.boundary}")
   Console.print(message.bytes.utf8_lossy())
 }
 ```
 
-`write_multipart(parts)` picks a boundary that's in none of the parts' headers or bodies. It fails with `UnwritableHeader` if a header wouldn't read back the same: one with a bad name, a CR or LF in its value, or a space or tab at either end of its value. It doesn't limit the headers' size, and it doesn't quote or encode anything, such as a file's name.
+`write_multipart(parts)` picks a boundary that's in none of the parts' headers or bodies. The prefix is optional, and is `Boundary` if you leave it out. The call fails with `UnwritableHeader` if a header wouldn't read back the same: one with a bad name, a CR or LF in its value, or a space or tab at either end of its value. It doesn't limit the headers' size, and it doesn't quote or encode anything, such as a file's name.
 
 For a file that's too large for memory, give a `MultipartWriter` the boundary, and send what each step returns.
 
@@ -170,13 +172,14 @@ Of each call (delimited.stet and writer.stet):
 - Released bytes don't pile up. After a `push`, the reader keeps at most that chunk and twice the bytes that were unread, and no other call adds to them.
 - A search never loses its place in the input, unless you switch to something else. Calling `expect_line` or `expect_until` again for the same delimiters, in any order, leaves it as it was.
 - A search doesn't run far ahead. `next_whole` takes it at most a delimiter's length past `max_size`. A call that returns bytes takes it no further than twice those bytes, 256 more and a delimiter.
-- A chosen boundary is in none of the parts. Written after a part, it has no match that starts inside that part, even across its end. `join` writes each part and then the boundary.
+- A chosen boundary is in none of the parts. Written after a part, it has no match that starts inside that part, even across its end. `join` writes each part and then the boundary that `choose_boundary` gives.
+- A prefix is refused exactly when it breaks the rule above. A chosen boundary is the prefix followed by nothing but digits, and has none added unless the prefix is in a part or would match across the end of one.
 - `next_piece`, `next_whole`, `Delimiters` and `choose_boundary` always come to an end. No index is ever out of range, and no arithmetic overflows.
 
 Of many calls together (proved.stet and laws/):
 - Any mix of lines, counted bodies and delimited parts is split in the one right way, however the input is chunked, and whether each section is read whole or in pieces. A section starts just where the last one ended. It has exactly its count of bytes, or ends at the earliest delimiter and the longest one there, or is reported as cut off by the end of the input.
 - A section that's read whole is refused exactly when its body is longer than `max_size`, and can then be read in pieces.
-- A `Reader` that reads up to the boundary gives back exactly the parts that `join` wrote, in any chunks.
+- A `Reader` that reads up to the boundary gives back exactly the parts that `join` wrote, with any prefix and in any chunks.
 
 Of multipart (multipart_reader.stet and multipart_writer.stet):
 - The events' bytes, followed by `unread()`, are exactly the bytes that were pushed. A failure releases nothing, and repeats.
@@ -184,7 +187,7 @@ Of multipart (multipart_reader.stet and multipart_writer.stet):
 - When `next` asks for input, fewer than 142 bytes are unread, or that and `max_headers_size` among headers. It never asks after `finish()`, and it always comes to an end. Returned bytes don't pile up, just as in a `Reader`.
 - A boundary that you give is refused exactly when it breaks the rule above.
 - Both writers return exactly the format: for each part its boundary line, headers, an empty line, the body and CR LF, and then the closing line.
-- `write_multipart` fails exactly when a header has a bad name, a CR or LF, or a space or tab at an end of its value. Its boundary is in no part's headers or body.
+- `write_multipart` fails exactly when a header has a bad name, a CR or LF, or a space or tab at an end of its value. Its boundary is in no part's headers or body. It's the prefix followed by nothing but digits, and has none added unless the prefix is in one of those.
 - A `MultipartWriter` refuses a step exactly when it's out of order, has such a header, or would put `--` and the boundary inside a part, across any pieces. A refusal changes nothing.
 
 Where the proofs stop:
@@ -199,6 +202,7 @@ A `push` after `finish()`, and a count or `max_size` that isn't a `Size`, are ch
 - That time is linear, and that real memory stays small. test/large.stet stops and names a hostile input that takes 20 seconds, or a stream of 512 MB that takes 2 MB of memory.
 - That a small piece, and a reader that has gone on to small chunks, don't keep the room that a large chunk needed.
 - That switching after each field or each refusal in a large chunk stays fast, as do naming the same delimiters again and the writer.
+- Which digits a boundary gets. That's compared with a plain version, wherever the plain version's boundary wouldn't match across the end of a part.
 - That a boundary is short, and is still safe with MIME's `\r\n--` before it.
 - That a multipart message which was written reads back the same, and that `write_multipart`'s boundary is one that a reader accepts.
 - How headers are parsed, and which failure a writer names when it refuses.
