@@ -171,9 +171,10 @@ Of each call (delimited.stet and writer.stet):
 - `next_whole` fails exactly when more than `max_size` bytes are certain to be body, and then releases nothing. With no `max_size`, it never fails.
 - Released bytes don't pile up. After a `push`, the reader keeps at most that chunk and twice the bytes that were unread, and no other call adds to them.
 - A search never loses its place in the input, unless you switch to something else. Calling `expect_line` or `expect_until` again for the same delimiters, in any order, leaves it as it was.
-- A search doesn't run far ahead. `next_whole` takes it at most a delimiter's length past `max_size`. A call that returns bytes takes it no further than twice those bytes, 256 more and a delimiter.
+- A search doesn't look far ahead. `next_whole` looks at most a delimiter's length past the first byte over `max_size`. A call that returns n bytes looks at most 2n + 256 bytes ahead, plus a delimiter's length.
 - A chosen boundary is in none of the parts. Written after a part, it has no match that starts inside that part, even across its end. `join` writes each part and then the boundary that `choose_boundary` gives.
-- A prefix is refused exactly when it breaks the rule above. A chosen boundary is the prefix followed by nothing but digits, and has none added unless the prefix is in a part or would match across the end of one.
+- A prefix is accepted exactly when it's 1 to 40 ASCII letters, digits, `-` or `_`.
+- A chosen boundary is the prefix followed by nothing but digits. It gets digits only if the prefix is in a part, or would match across the end of one.
 - `next_piece`, `next_whole`, `Delimiters` and `choose_boundary` always come to an end. No index is ever out of range, and no arithmetic overflows.
 
 Of many calls together (proved.stet and laws/):
@@ -183,16 +184,18 @@ Of many calls together (proved.stet and laws/):
 
 Of multipart (multipart_reader.stet and multipart_writer.stet):
 - The events' bytes, followed by `unread()`, are exactly the bytes that were pushed. A failure releases nothing, and repeats.
-- Each event and failure is the right one for the whole input, whatever is pushed later, so chunking can't change where the preamble, headers, bodies or message end, or which failure comes. Headers are parsed from the right bytes, but the parsing itself is only tested.
-- When `next` asks for input, fewer than 142 bytes are unread, or that and `max_headers_size` among headers. It never asks after `finish()`, and it always comes to an end. Returned bytes don't pile up, just as in a `Reader`.
-- A boundary that you give is refused exactly when it breaks the rule above.
+- Each event and failure is the right one for the whole input, whatever is pushed later, so chunking can't change where the preamble, headers, bodies or message end, or which failure comes. Headers are parsed from the right bytes. The names and values that come out, and which headers fail as `:bad_header`, are only tested.
+- When `next` asks for input, it's holding back fewer than 142 bytes, or fewer than `max_headers_size` + 142 if it's in a part's headers. Returned bytes don't pile up, just as in a `Reader`.
+- `next` always comes to an end, and never asks for input after `finish()`.
+- A boundary that you give is accepted exactly when it's 1 to 70 printable ASCII characters, the last not a space.
 - Both writers return exactly the format: for each part its boundary line, headers, an empty line, the body and CR LF, and then the closing line.
-- `write_multipart` fails exactly when a header has a bad name, a CR or LF, or a space or tab at an end of its value. Its boundary is in no part's headers or body. It's the prefix followed by nothing but digits, and has none added unless the prefix is in one of those.
-- A `MultipartWriter` refuses a step exactly when it's out of order, has such a header, or would put `--` and the boundary inside a part, across any pieces. A refusal changes nothing.
+- `write_multipart` fails exactly when a header has a bad name, a CR or LF, or a space or tab at an end of its value.
+- Its boundary is the prefix followed by nothing but digits, and is in no part's headers or body. It gets digits only if the prefix is in a part's headers or body.
+- A `MultipartWriter` refuses a step exactly when it's out of order, has a header that `write_multipart` would refuse, or would put `--` and the boundary inside a part, across any pieces. A refusal changes nothing.
 
 Where the proofs stop:
-- The laws about sections are proved of a caller who pushes when the reader asks, and switches between sections. One who pushes ahead, or abandons a section, has the claims on each call.
-- No proof counts time. They say where a search stands, so one that read other bytes as well would be left to the tests.
+- The rules about many calls together are proved for a caller who pushes only when the reader asks, and switches only when a section has ended. If you push sooner, or abandon a section, the rules about each call still hold.
+- Speed isn't proved. The proofs say how far a search has got, and not how many bytes it read to get there.
 - Memory is counted as bytes of input, which leaves out a list's spare room and the delimiters' tables.
 
 A `push` after `finish()`, and a count or `max_size` that isn't a `Size`, are checked at run time, and panic. `stet add` has no unproved guard or loop to warn of, which test/add.sh checks.
@@ -203,7 +206,7 @@ A `push` after `finish()`, and a count or `max_size` that isn't a `Size`, are ch
 - That a small piece, and a reader that has gone on to small chunks, don't keep the room that a large chunk needed.
 - That switching after each field or each refusal in a large chunk stays fast, as do naming the same delimiters again and the writer.
 - Which digits a boundary gets. That's compared with a plain version, wherever the plain version's boundary wouldn't match across the end of a part.
-- That a boundary is short, and is still safe with MIME's `\r\n--` before it.
+- That a boundary is short, and that one with no prefix given is still safe with MIME's `\r\n--` before it.
 - That a multipart message which was written reads back the same, and that `write_multipart`'s boundary is one that a reader accepts.
 - How headers are parsed, and which failure a writer names when it refuses.
 - That multipart events and failures come as soon as they're certain.
