@@ -112,6 +112,62 @@ test "a line that's too long is refused before it ends, and can be skipped" {
   expect reader.next_whole(max_size: 3) == :section("ok", "\n")
 }
 
+test "the end of a refused line doesn't pass as a line" {
+  var reader = reader_of("x".repeat(12))
+  expect reader.next_whole(10) fails TooLong { max_size: 10 }
+  expect reader.next_piece() == :bytes("xxxxxxxxxxxx")
+  expect reader.next_whole(10) == :needs_input
+  reader.push("QUIT\nok\n")
+  expect reader.next_whole(10) fails TooLong { max_size: 10 }
+  expect reader.next_piece() == :bytes("QUIT")
+  expect reader.next_whole(10) fails TooLong { max_size: 10 }
+  expect reader.next_piece() == :end("\n")
+  expect reader.next_whole(10) == :section("ok", "\n")
+}
+
+test "a refused line that came in one chunk doesn't leave an empty line" {
+  var reader = reader_of("x".repeat(12) + "QUIT\nok\n")
+  expect reader.next_whole(10) fails TooLong { max_size: 10 }
+  expect reader.next_piece() == :bytes("xxxxxxxxxxxxQUIT")
+  expect reader.next_whole(10) fails TooLong { max_size: 10 }
+  expect reader.next_piece() == :end("\n")
+  expect reader.next_whole(10) == :section("ok", "\n")
+  expect reader.next_whole(10) == :needs_input
+}
+
+test "max_size counts the pieces that were taken" {
+  var reader = reader_of("abcdef")
+  expect reader.next_piece() == :bytes("abcdef")
+  reader.push("ghij\n")
+  expect reader.next_whole(9) fails TooLong { max_size: 9 }
+  expect reader.next_whole(10) == :section("ghij", "\n")
+}
+
+test "max_size counts the pieces of a counted body too" {
+  var reader = reader_of("abcdefgh")
+  reader.expect_count(12)
+  expect reader.next_piece() == :bytes("abcdefgh")
+  reader.push("i")
+  expect reader.next_whole(10) == :needs_input
+  reader.push("jkl")
+  expect reader.next_whole(10) fails TooLong { max_size: 10 }
+  expect reader.next_whole() == :section("ijkl", "")
+}
+
+test "after a refused line's piece, the input can end, or a new line can start" {
+  var reader = reader_of("x".repeat(12))
+  expect reader.next_whole(10) fails TooLong { max_size: 10 }
+  expect reader.next_piece() == :bytes("xxxxxxxxxxxx")
+  if each(false, true) {
+    reader.finish()
+    expect reader.next_whole(10) == :input_ended
+  } else {
+    reader.expect_line()
+    reader.push("QUIT\n")
+    expect reader.next_whole(10) == :section("QUIT", "\n")
+  }
+}
+
 test "a section that just fits is found, wherever the search had to stop before" {
   any_of = each(none, some(Delimiters(["\n", "\r\n"])))
   size = each(1, 2, 255, 256, 257, 600)
