@@ -68,10 +68,14 @@ spec fn Stream.is_ready_for(self, request: Request) -> Bool {
 fn Stream.expect_request(edit self, request: Request) {
   claim @is_ready_for(request) and @input == old @input and @position() == (old self).position()
 
-  match request {
-    :line => @reader.expect_line()
-    :count(count) => @reader.expect_count(count)
-    :until(any_of) => @reader.expect_until(any_of)
+  request.tell(edit @reader)
+}
+
+fn Request.tell(self, edit reader: Reader) {
+  match self {
+    :line => reader.expect_line()
+    :count(count) => reader.expect_count(count)
+    :until(any_of) => reader.expect_until(any_of)
   }
 }
 

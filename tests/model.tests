@@ -1,7 +1,7 @@
 // Compares the reader with a plain version that's written from the spec. That sees the whole input
 // at once, and shares no code with the reader.
 
-import delimited { Delimiters, Reader, TooLong }
+import delimited { Delimiters, Piece, Reader, TooLong, Whole }
 import random { Rng }
 
 type Request = line | count(Size) | until(List<List<u8>>)
@@ -213,5 +213,98 @@ test "a caller who pushes ahead, or abandons a section, gets the plain version's
     if section.delimiter is not none { expect section == expected }
     position += section.body.size + (section.delimiter?.size else 0)
     expect stream.reader.unread() == input[position..stream.fed]
+  }
+}
+
+// What's certain of the section that `seen` starts with, when more input may still come.
+fn plain_section_so_far(seen: [u8], request: Request) -> Section {
+  section = plain_section(seen, request)
+  for at in 0..=section.body.size {
+    if might_begin_delimiter(seen[at..], request) {
+      return Section { body: seen[..at], delimiter: none }
+    }
+  }
+
+  section
+}
+
+// Says what each call returns. `seen` starts where the current section does, and the first `taken`
+// bytes of it have been returned.
+type PlainReader {
+  seen: List<u8> = [],
+  taken: Size = 0,
+  request: Request = :line,
+  is_finished: Bool = false,
+}
+
+fn PlainReader.section(self) -> Section {
+  if @is_finished { plain_section(@seen, @request) } else { plain_section_so_far(@seen, @request) }
+}
+
+fn PlainReader.start_section(edit self, at: Size) {
+  @seen.remove_range(0, at)
+  @taken = 0
+}
+
+fn PlainReader.next_piece(edit self) -> Piece {
+  section = @section()
+  if section.body.size > @taken {
+    return :bytes(section.body[replace(edit @taken, section.body.size)..])
+  }
+
+  delimiter = section.delimiter else return if @is_finished { :input_ended } else { :needs_input }
+  @start_section(@taken + delimiter.size)
+  :end(delimiter)
+}
+
+// Returns none for a refusal.
+fn PlainReader.next_whole(edit self, max_size: Size) -> Whole? {
+  section = @section()
+  rest = section.body[@taken..]
+  if rest.is_empty() and section.delimiter is none {
+    return if @is_finished { :input_ended } else { :needs_input }
+  }
+
+  if section.body.size > max_size { return none }
+  if section.delimiter is some(delimiter) {
+    @start_section(section.body.size + delimiter.size)
+    return :section(rest, delimiter)
+  }
+
+  if not @is_finished { return :needs_input }
+  @taken = section.body.size
+  :cut_off(rest)
+}
+
+test "any calls, in any order and with any limits, return what the plain version's do" (seed: Int) {
+  var rng = random.new(seed)
+  for _ in 0..10 {
+    input = List.filled_by(10, _ => random_word(edit rng, 10)).join([])
+    chunk_sizes: List<Size> = List.filled_by(50, _ => rng.below(12))
+    var stream = Stream { reader: Reader(), input, fed: 0, chunk_sizes }, plain = PlainReader {}
+    for _ in 0..100 {
+      match rng.below(10) {
+        0 => {
+          // Half of these name the same kind of section again.
+          if rng.chance(0.5) { plain.request = random_request(edit rng, input) }
+          plain.start_section(plain.taken)
+          stream.reader.expect_request(plain.request)
+        }
+        1..=3 => if not plain.is_finished {
+          fed = stream.fed
+          stream.feed()
+          plain.seen.extend(input[fed..stream.fed])
+          plain.is_finished = fed == input.size
+        }
+        4..=5 => expect stream.reader.next_piece() == plain.next_piece()
+        else => {
+          max_size = if rng.chance(0.1) { Size.largest() } else { rng.below(16) }
+          whole: Whole? = some(stream.reader.next_whole(max_size)) catch TooLong(_) { none }
+          expect whole == plain.next_whole(max_size)
+        }
+      }
+
+      expect stream.reader.unread() == plain.seen[plain.taken..]
+    }
   }
 }
