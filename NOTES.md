@@ -18,11 +18,12 @@
 12. If I take out what's ready, no multipart message, however hostile, makes reading take more than linear time, or memory that grows with its length.
 13. A picked boundary is my prefix followed by nothing but digits, and is in none of the parts.
 14. The same prefix and parts always get the same boundary.
+15. Unless I start a new section, a whole read never gives me any of a body that's already over my limit, however the input is chunked.
 
 ## Other rules
 - An `expect_` call in the middle of a section abandons it. What was held back belongs to the new section.
 - With no delimiters at all, everything passes through until the input ends. Repeated delimiters count once.
-- `max_size` counts only the part of the body that hasn't been released, and never the delimiter. After `TooLong`, `next_piece` can still read or skip the section.
+- A `max_size` of 2^56, the largest, is the same as none.
 - A reader keeps the memory of what it has released until a later `push`, which may be empty.
 - A part's headers wait for the bytes after their empty line, since its CR LF may turn out to begin a boundary line. If it does, it doesn't count toward their limit.
 - Unfinished headers that are over their limit when the input ends fail as too long, and aren't reported as cut off.

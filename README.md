@@ -43,14 +43,47 @@ A *section* is a body and the delimiter that ends it. A new reader expects lines
 | `expect_count(n)` | Exactly n bytes come next. Their delimiter is empty. |
 | `expect_until(delimiters)` | Everything up to one of the delimiters comes next. The earliest wins, and the longest wins a tie. |
 | `next_piece()` | Returns `:bytes(piece)` for as much of the body as is certain, and then `:end(delimiter)`. |
-| `next_whole(max_size)` | Waits for the section's end, and returns `:section(body, delimiter)`, or `:cut_off(body)` if the input ends first. It fails with `TooLong`, and releases nothing, once more than `max_size` bytes of the body have arrived. There's no limit unless you give one, so give one for untrusted input. |
+| `next_whole(max_size)` | Waits for the section's end, and returns `:section(body, delimiter)`, or `:cut_off(body)` if the input ends first. It fails with `TooLong`, and releases nothing, once more than `max_size` bytes of the body have arrived, counting any pieces that you've taken. There's no limit unless you give one, so give one for untrusted input. |
 | `unread()` | The bytes that were pushed and haven't been returned. |
 
-Both `next_` calls return `:needs_input` when they want a `push` or a `finish`, and `:input_ended` when nothing is left and the current section has no end. Call an `expect_` once for a section, and not before each piece, since it starts a count afresh.
+Both `next_` calls return `:needs_input` when they want a `push` or a `finish`, and `:input_ended` when nothing is left and the current section has no end. Call an `expect_` once for a section, and not before each piece, since it starts a new section, where a count and `max_size` start afresh.
 
 A count of zero ends on every call, so after its `:end`, say what comes next, or a loop like the one above never stops. A piece can end inside a UTF-8 character, so join the pieces before you decode them. Check a count from outside with `Size.of(n)`, since one that's negative or over 2^56 panics.
 
 Build a `Delimiters` once and reuse it. It fails if a delimiter is empty. A match waits while an earlier or a longer one is still possible, so with `--` and `--end`, a `--` isn't reported until the next byte or `finish()`.
+
+### Skipping a section that's too long
+After `TooLong`, `next_piece` always has a piece or the section's end for you. Drop it, and read again. The rest of the section is refused too, until you've taken its `:end`. While there's nothing to take, `next_whole` returns `:needs_input` or `:input_ended` as usual.
+
+```stet
+import you/delimited { Reader, TooLong }
+
+fn main() {
+  var reader = Reader()
+  for chunk in ["xxxxxxxxxxxx", "QUIT\nok\n"] {
+    reader.push(chunk)
+    print_short_lines(edit reader)
+  }
+}
+
+// Prints "skipped a line" and "line ok".
+fn print_short_lines(edit reader: Reader) {
+  loop {
+    whole = reader.next_whole(max_size: 10) catch TooLong(_) {
+      if reader.next_piece() is :end(_) { Console.print("skipped a line") }
+      continue
+    }
+
+    match whole {
+      :section(line, _) => Console.print("line {line.utf8_lossy()}")
+      :cut_off(_) => Console.print("the last line was cut off")
+      :needs_input | :input_ended => return
+    }
+  }
+}
+```
+
+Don't call an `expect_` until that `:end`, not even to name the same kind of section again. It would make the rest of the refused section a new one, and here `QUIT` would pass as a line.
 
 ## Writing
 `choose_boundary(parts)` returns a short word of letters and digits, such as `Boundary0`, that's in none of the parts. `join(parts)` chooses one and writes it after each part, so `join(["a", "b"])` has the `boundary` `Boundary` and the `bytes` `aBoundarybBoundary`. Reading up to that boundary gives the parts back.
@@ -168,10 +201,11 @@ Reading multipart takes linear time, whatever the message. If you take out what'
 Of each call (delimited.stet and writer.stet):
 - The pieces and delimiters returned, followed by `unread()`, are exactly the bytes that were pushed.
 - `next_piece` releases every byte that's certain to be body. When it asks for input, it's holding nothing, or else a tail that more bytes could turn into a delimiter.
-- `next_whole` fails exactly when more than `max_size` bytes are certain to be body, and then releases nothing. With no `max_size`, it never fails.
+- `next_whole` fails exactly when more than `max_size` bytes are certain to be body, counting those already released, and there's a piece or an end to take. It then releases nothing. With no `max_size`, it never fails.
+- That counting starts afresh when a section ends and at each `expect_` call, and at no other time.
 - Released bytes don't pile up. After a `push`, the reader keeps at most that chunk and twice the bytes that were unread, and no other call adds to them.
-- A search never loses its place in the input, unless you switch to something else. Calling `expect_line` or `expect_until` again for the same delimiters, in any order, leaves it as it was.
-- A search doesn't look far ahead. `next_whole` looks at most a delimiter's length past the first byte over `max_size`. A call that returns n bytes looks at most 2n + 256 bytes ahead, plus a delimiter's length.
+- A search never loses its place in the input, unless you switch to something else. Calling `expect_line` or `expect_until` again for the same delimiters, in any order, leaves the search as it was.
+- A search doesn't look far ahead. `next_whole` looks at most a delimiter's length past the first unread byte that's over `max_size`. A call that returns n bytes looks at most 2n + 256 bytes ahead, plus a delimiter's length.
 - A chosen boundary is in none of the parts. Written after a part, it has no match that starts inside that part, even across its end. `join` writes each part and then the boundary that `choose_boundary` gives.
 - A prefix is accepted exactly when it's 1 to 40 ASCII letters, digits, `-` or `_`.
 - A chosen boundary is the prefix followed by nothing but digits. It gets digits only if the prefix is in a part, or would match across the end of one.
@@ -180,6 +214,7 @@ Of each call (delimited.stet and writer.stet):
 Of many calls together (proved.stet and laws/):
 - Any mix of lines, counted bodies and delimited parts is split in the one right way, however the input is chunked, and whether each section is read whole or in pieces. A section starts just where the last one ended. It has exactly its count of bytes, or ends at the earliest delimiter and the longest one there, or is reported as cut off by the end of the input.
 - A section that's read whole is refused exactly when its body is longer than `max_size`, and can then be read in pieces.
+- Whatever calls came before it, a whole read never gives any of a body that's over its `max_size`, counting all that was returned since the section started. After a refusal, `next_piece` returns a piece or the end.
 - A `Reader` that reads up to the boundary gives back exactly the parts that `join` wrote, with any prefix and in any chunks.
 
 Of multipart (multipart_reader.stet and multipart_writer.stet):
@@ -194,7 +229,7 @@ Of multipart (multipart_reader.stet and multipart_writer.stet):
 - A `MultipartWriter` refuses a step exactly when it's out of order, has a header that `write_multipart` would refuse, or would put `--` and the boundary inside a part, across any pieces. A refusal changes nothing.
 
 Where the proofs stop:
-- The rules about many calls together are proved for a caller who pushes only when the reader asks, and switches only when a section has ended. If you push sooner, or abandon a section, the rules about each call still hold.
+- The rules about many calls together, apart from the one about whatever calls came before, are proved for a caller who pushes only when the reader asks, and switches only when a section has ended. If you push sooner, or abandon a section, the rules about each call still hold.
 - Speed isn't proved. The proofs say how far a search has got, and not how many bytes it read to get there.
 - Memory is counted as bytes of input, which leaves out a list's spare room and the delimiters' tables.
 
@@ -212,4 +247,4 @@ A `push` after `finish()`, and a count or `max_size` that isn't a `Size`, are ch
 - That multipart events and failures come as soon as they're certain.
 - That reading multipart takes linear time and little real memory. test/large.stet tries hostile messages, and passes 512 MB from a writer to a reader in 2 MB.
 
-The reader is also compared with a plain version, on random mixes of sections and chunks, with a caller who pushes ahead or abandons sections, and on every short input for every pair of short delimiters. The multipart reader and `MultipartWriter` are compared with plain versions too, on random messages, chunks and steps.
+The reader is also compared with a plain version, on random mixes of sections and chunks, with a caller who pushes ahead or abandons sections, call by call with any limits, and on every short input for every pair of short delimiters. The multipart reader and `MultipartWriter` are compared with plain versions too, on random messages, chunks and steps.

@@ -33,6 +33,10 @@ pub type Reader {
   start: Size,
   pub readonly is_finished: Bool,
   search: Search,
+
+  // How much of the current section's body has been released. A stream has no largest size, so this
+  // stops at `system.no_limit`, where it's already over every limit.
+  body_released: Size,
 } where start <= buffer.size
   claim @search.is_sound(@buffer[@start..], @is_finished)
   claim every pub method except [push] { @bytes_kept() <= (old self).bytes_kept() }
@@ -52,7 +56,7 @@ pub type Whole =
   | needs_input  // Call `push` or `finish`.
   | input_ended  // Every byte has been released, and the current section never ended.
 
-// A body has more than `max_size` bytes. None of them were released.
+// A body has more than `max_size` bytes. The call that failed released nothing.
 pub data TooLong { max_size: Size }
 
 TooLong is Shown {
@@ -61,16 +65,16 @@ TooLong is Shown {
 
 // A new reader expects lines.
 pub fn Reader.new() -> Reader {
-  claim result.unread().is_empty() and not result.is_finished
+  claim result.unread().is_empty() and not result.is_finished and result.body_released == 0
   claim result.any_of() == line_endings() and result.countdown() is none
 
-  Reader { buffer: [], start: 0, is_finished: false, search: :line(LineSearch()) }
+  Reader { buffer: [], start: 0, is_finished: false, search: :line(LineSearch()), body_released: 0 }
 }
 
 // Adds the next chunk of the input. An empty chunk doesn't mean that the input has ended.
 pub fn Reader.push(edit self, chunk: [u8]) {
   require not @is_finished
-  claim @unread() == (old self).unread() + chunk
+  claim @unread() == (old self).unread() + chunk and @body_released == old @body_released
   claim @has_settings_of(old self) and @countdown() == (old self).countdown()
 
   // Released bytes don't pile up, whatever the chunks' sizes.
@@ -88,7 +92,7 @@ pub fn Reader.push(edit self, chunk: [u8]) {
 
 // Marks the end of the input, so that nothing more is held back.
 pub fn Reader.finish(edit self) {
-  claim @unread() == (old self).unread() and @is_finished
+  claim @unread() == (old self).unread() and @is_finished and @body_released == old @body_released
   claim @any_of() == (old self).any_of() and @countdown() == (old self).countdown()
 
   @is_finished = true
@@ -99,14 +103,16 @@ pub fn Reader.unread(self) -> [u8] { @buffer[@start..] }
 
 // Each `expect_` call starts a section at the first unread byte, even if another is under way. Once
 // that section ends, the reader expects another like it until it's told otherwise. Naming the
-// same delimiters again keeps the search that's under way, so its bytes aren't searched again.
+// same delimiters again keeps the search that's under way, so its bytes aren't searched again. It's
+// still a new section, so what was released before it doesn't count toward a `max_size`.
 
 // Says that a line comes next, which ends at LF or CR LF.
 pub fn Reader.expect_line(edit self) {
   claim @unread() == (old self).unread() and @is_finished == old @is_finished
-  claim @any_of() == line_endings() and @countdown() is none
-  claim if (old self).expects_line() { identical(self, old self) }
+  claim @any_of() == line_endings() and @countdown() is none and @body_released == 0
+  claim if (old self).expects_line() { identical(self, Reader { ..old self, body_released: 0 }) }
 
+  @body_released = 0
   if @search is not :line(_) { @search = :line(LineSearch()) }
 }
 
@@ -114,7 +120,9 @@ pub fn Reader.expect_line(edit self) {
 pub fn Reader.expect_count(edit self, count: Size) {
   claim @unread() == (old self).unread() and @is_finished == old @is_finished
   claim @countdown() is some(countdown) and countdown.count == count and countdown.left == count
+  claim @body_released == 0
 
+  @body_released = 0
   @search = :count(Countdown(count))
 }
 
@@ -122,9 +130,12 @@ pub fn Reader.expect_count(edit self, count: Size) {
 // longest wins a tie, so a match waits for as long as an earlier or a longer one is still possible.
 pub fn Reader.expect_until(edit self, any_of: Delimiters) {
   claim @unread() == (old self).unread() and @is_finished == old @is_finished
-  claim @any_of() == any_of.all() and @countdown() is none
-  claim if (old self).expects_until(any_of) { identical(self, old self) }
+  claim @any_of() == any_of.all() and @countdown() is none and @body_released == 0
+  claim if (old self).expects_until(any_of) {
+    identical(self, Reader { ..old self, body_released: 0 })
+  }
 
+  @body_released = 0
   if edit @search is :until(search) and search.is_for(any_of) { return search.share_tables(any_of) }
   @search = :until(DelimiterSearch(any_of))
 }
@@ -135,6 +146,7 @@ pub fn Reader.next_piece(edit self) -> Piece {
 
   claim terminates
   claim result.released() + @unread() == unread and @has_settings_of(old self)
+  claim @has_counted(result.released().size, ends_section: result is :end(_), old self)
   claim if (old self).countdown() is some(before) {
     @countdown() is some(after) and result.is_right_count(before, after, unread, @is_finished)
   } else {
@@ -152,19 +164,26 @@ pub fn Reader.next_piece(edit self) -> Piece {
 
 // Waits for the current section to end, and then releases all that's left of it at once.
 //
-// It fails as soon as the body is known to have more than `max_size` bytes, not counting its
-// delimiter. The section can then still be read, or skipped, with `next_piece`.
+// It fails once the body is known to have more than `max_size` bytes, counting the pieces that
+// were already taken but not the delimiter. It only fails when `next_piece` has a piece or the end
+// to return, and the section can then still be read, or skipped, with that.
 pub fn Reader.next_whole(edit self, max_size: Size = system.default_decode_limit) -> Whole
     fails TooLong {
   spec unread = (old self).unread()
 
   claim terminates
-  claim fails == (old self).has_body_of(max_size + 1)
+  claim fails == ((old self).is_over(max_size) and (old self).has_piece_or_end())
   claim if fails {
-    @unread() == unread and @countdown() == (old self).countdown()
+    @unread() == unread
+      and @countdown() == (old self).countdown()
+      and @body_released == old @body_released
   }
 
   claim if succeeds { result.released() + @unread() == unread }
+  claim if succeeds {
+    @has_counted(result.released().size, ends_section: result is :section(_, _), old self)
+  }
+
   claim @has_settings_of(old self)
   claim if succeeds {
     if (old self).countdown() is some(before) {
@@ -176,12 +195,19 @@ pub fn Reader.next_whole(edit self, max_size: Size = system.default_decode_limit
 
   // A switch throws the search away, so it can't run far ahead of what's asked for or released.
   claim @is_ahead_at_most(max_size + 1, old self)
+  claim if max_size < system.no_limit {
+    @is_ahead_at_most(max(max_size - old @body_released, 0) + 1, old self)
+  }
+
   claim if succeeds and result is not :needs_input {
     @is_ahead_at_most(2 * result.released().size + 256, old self)
   }
 
-  stop = @search.find(@buffer[@start..], @is_finished, max_size)
-  if stop.body > max_size { fail TooLong { max_size } }
+  // The room is negative if the pieces that were taken are already over the limit.
+  room = if max_size == system.no_limit { max_size } else { max_size - @body_released }
+  stop = @search.find(@buffer[@start..], @is_finished, max_size: max(room, 0))
+  has_piece_or_end = stop.body > 0 or stop.delimiter is not none
+  if stop.body > room and has_piece_or_end { fail TooLong { max_size } }
   if stop.delimiter is some(size) {
     body = @release(stop.body, ends_section: false)
     return :section(body, @release(size, ends_section: true))
@@ -195,7 +221,7 @@ fn Reader.release(edit self, size: Size, ends_section: Bool) -> List<u8> {
   proved require size <= @unread().size
   proved require if @countdown() is some(countdown) { size <= countdown.left }
   claim result == (old self).unread()[..size] and @unread() == (old self).unread()[size..]
-  claim @has_settings_of(old self)
+  claim @has_settings_of(old self) and @has_counted(size, ends_section, old self)
   claim if (old self).countdown() is some(before) {
     @countdown() is some(after)
       and after.left == if ends_section { before.count } else { before.left - size }
@@ -204,6 +230,7 @@ fn Reader.release(edit self, size: Size, ends_section: Bool) -> List<u8> {
   claim @has_kept_up(old self) and @is_ahead_at_most(0, old self)
 
   @search.release(size, ends_section, proof_only(@unread()), proof_only(@is_finished))
+  @body_released = if ends_section { 0 } else { min(@body_released + size, system.no_limit) }
 
   // Most chunks of a large body leave just as they came, so those aren't copied a second time.
   if size == @buffer.size { return replace(edit @buffer, []) }

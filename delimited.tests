@@ -168,6 +168,15 @@ test "after a refused line's piece, the input can end, or a new line can start" 
   }
 }
 
+test "a body of more than 2^56 bytes is over every limit, but can be read with none" {
+  var reader = reader_of("abc")
+  reader.body_released = Size.largest() - 1
+  expect reader.next_piece() == :bytes("abc")
+  reader.push("d\n")
+  expect reader.next_whole(Size.largest() - 1) fails TooLong { .. }
+  expect reader.next_whole() == :section("d", "\n")
+}
+
 test "a section that just fits is found, wherever the search had to stop before" {
   any_of = each(none, some(Delimiters(["\n", "\r\n"])))
   size = each(1, 2, 255, 256, 257, 600)

@@ -52,6 +52,14 @@ pub spec fn Reader.has_settings_of(self, other: Reader) -> Bool {
     and @countdown()?.count == other.countdown()?.count
 }
 
+// How much of the current section's body has been released, up to `system.no_limit`.
+pub spec fn Reader.body_taken(self) -> Int { @body_released }
+
+// The `size` bytes that were released since `earlier` count as body, unless they ended the section.
+pub spec fn Reader.has_counted(self, size: Int, ends_section: Bool, earlier: Reader) -> Bool {
+  @body_taken() == if ends_section { 0 } else { min(earlier.body_taken() + size, system.no_limit) }
+}
+
 // What `next_piece` has to return for a line, or a body that ends at a delimiter.
 pub spec fn Piece.is_right_until(self, any_of: [List<u8>], unread: [u8], is_final: Bool) -> Bool {
   match self {
@@ -118,4 +126,17 @@ internal spec fn Whole.is_right_count(
 pub spec fn Reader.has_body_of(self, size: Int) -> Bool {
   is_body(@any_of(), @unread(), size, @is_finished)
     and if @countdown() is some(countdown) { size <= countdown.left }
+}
+
+// The current section's body is certain to have more than `max_size` bytes, released or not.
+pub spec fn Reader.is_over(self, max_size: Int) -> Bool {
+  max_size < system.no_limit
+    and (@body_taken() > max_size or @has_body_of(max_size + 1 - @body_taken()))
+}
+
+// Either some more of the body is certain, or the section's end is.
+pub spec fn Reader.has_piece_or_end(self) -> Bool {
+  @has_body_of(1) or @countdown()?.left == 0 or any delimiter in @any_of() {
+    is_longest_match(@any_of(), @unread(), 0, delimiter.size, @is_finished)
+  }
 }

@@ -7,7 +7,7 @@ must only panic explicitly
 
 part laws/limits, laws/round_trip, laws/switching
 
-import ./delimited { Delimiters, Prefix, Reader, TooLong, Whole, join, never_matches_early }
+import ./delimited { Delimiters, Piece, Prefix, Reader, TooLong, Whole, join, never_matches_early }
 import ./src/rules { is_body, is_longest_match, may_occur }
 
 // The delimiter is none if the input ended first.
@@ -105,6 +105,7 @@ fn Stream.feeds_left(self) -> Int {
 fn Stream.feed(edit self) {
   proved require not @reader.is_finished
   claim @is_level_with(old self) and @feeds_left() < (old self).feeds_left()
+  claim @reader.body_taken() == (old self).reader.body_taken()
 
   if @fed == @input.size { return @reader.finish() }
   end = min(@fed + (@chunk_sizes.pop() else @input.size), @input.size)
@@ -143,24 +144,31 @@ pub fn Stream.read_in_pieces(edit self) -> Section fails Stuck {
   fail Stuck {}
 }
 
-// The same with `next_whole`, which refuses a body exactly when it's longer than `max_size`.
+// The same with `next_whole`, which refuses a body exactly when it's longer than `max_size`, with
+// what was taken of it before. A body that has no more bytes and no end isn't refused.
 pub fn Stream.read_whole(edit self, max_size: Size) -> Section fails Stuck | TooLong {
   spec any_of = (old self).reader.any_of()
   spec start = (old self).position()
+  spec taken = (old self).reader.body_taken()
 
   claim never fails Stuck
   claim if succeeds { @has_read(result, old self) and result.body.size <= max_size }
+  claim if succeeds and max_size < Size.largest() {
+    taken + result.body.size <= max_size or (result.body.is_empty() and result.delimiter is none)
+  }
+
   claim if fails {
     @is_level_with(old self) and every section: Section {
-      if @is_before(section) { section.body.size > max_size }
+      if @is_before(section) { taken + section.body.size > max_size }
     }
   }
 
   for calls in 0..@feeds_left() + 1 {
     invariant @is_level_with(old self) and calls + @feeds_left() <= (old self).feeds_left()
+    invariant @reader.body_taken() == taken
 
-    proof if @reader.has_body_of(max_size + 1) {
-      body_stays_body(any_of, @input, start, @fed, max_size + 1, @reader.is_finished)
+    proof if @reader.has_body_of(max_size + 1 - taken) {
+      body_stays_body(any_of, @input, start, @fed, max_size + 1 - taken, @reader.is_finished)
     }
 
     match @reader.next_whole(max_size) {

@@ -20,6 +20,14 @@ test "a section is read whole if it fits, in chunks of any size" {
   expect stream.read_whole(4) == Section { body: "long", delimiter: none }
 }
 
+test "a whole read counts the earlier pieces, unless a new section has started" {
+  calls: List<Call> = [:push("abc"), :piece, :push("d\n")]
+  expect next_whole_after(calls, 4) == LateWhole { earlier: "abc", whole: :section("d", "\n") }
+  expect next_whole_after(calls, 3) fails TooLong { max_size: 3 }
+  expect next_whole_after(calls + [Call.request(:line)], 3)
+    == LateWhole { earlier: "", whole: :section("d", "\n") }
+}
+
 test "sections of every kind follow one another" {
   max_size: Size? = each(none, 0, 9)
   steps = [

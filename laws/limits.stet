@@ -9,6 +9,15 @@ pub fn next_whole_with_no_limit(edit reader: Reader) -> Whole {
   reader.next_whole()
 }
 
+// After a refusal there's always something to take, so a caller who skips never goes in circles.
+// The result is none if nothing was refused.
+pub fn next_piece_after_refusal(edit reader: Reader, max_size: Size) -> Piece? {
+  claim if result is some(piece) { piece is :bytes(_) | :end(_) }
+
+  _ = reader.next_whole(max_size) catch TooLong(_) { return reader.next_piece() }
+  none
+}
+
 // Anything that a caller can do to a reader.
 pub type Call = push(List<u8>) | finish | request(Request) | piece | whole(Size)
 
@@ -29,6 +38,7 @@ pub fn next_whole_after(calls: [Call], max_size: Size) -> LateWhole fails TooLon
 
 // `body` is all that the reader has returned of the current section.
 type Caller { reader: Reader, body: List<u8> }
+  claim @reader.body_taken() == @body.size
 
 fn Caller.make(edit self, call: Call) {
   match call {
