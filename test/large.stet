@@ -511,6 +511,34 @@ fn check_hostile_multipart() {
   )
 }
 
+// Goes on to the next message as README.md says to.
+fn go_on(edit reader: MultipartReader, boundary: Str) {
+  var next = MultipartReader(boundary)
+  next.push(reader.unread())
+  reader = next
+}
+
+fn check_many_messages() {
+  times = 80_000
+  chunk = "--B\r\nA: 1\r\n\r\n{"x".repeat(78)}\r\n--B--\r\n".repeat(times)
+  check_within(
+    tasks.Limits { cpu: :total(2s) },
+    "80,000 messages in one chunk",
+    chunk.size,
+    Totals { sections: times, body_bytes: 78 * times },
+    () => {
+      var reader = MultipartReader("B"), totals = Totals {}
+      reader.push(chunk)
+      for _ in 0..times {
+        take_events(edit reader, edit totals)
+        go_on(edit reader, "B")
+      }
+
+      totals
+    },
+  )
+}
+
 data WrongBytes { at: Int }
 
 // The body is one block of noise, again and again, so each piece that's read can be compared.
@@ -614,6 +642,7 @@ fn main() {
   check_kept_after_large_chunks()
   check_kept_checksums()
   check_hostile_multipart()
+  check_many_messages()
   check_streamed_multipart()
   check_whole_multipart()
   check_overlapping_prefix()
