@@ -515,6 +515,7 @@ fn check_hostile_multipart() {
 fn go_on(edit reader: MultipartReader, boundary: Str) {
   var next = MultipartReader(boundary)
   next.push(reader.unread())
+  if reader.is_finished() { next.finish() }
   reader = next
 }
 
@@ -532,6 +533,52 @@ fn check_many_messages() {
       for _ in 0..times {
         take_events(edit reader, edit totals)
         go_on(edit reader, "B")
+      }
+
+      totals
+    },
+  )
+}
+
+// Messages of any shape and boundary, with anything up to 64 MB waiting behind each. More is pushed
+// between some of them, and the input is finished while much of it is still waiting.
+fn check_message_backlog() {
+  var rng = random.new(1)
+  messages = List.filled_by(1000, _ => {
+    parts = List.filled_by(rng.below(4), _ => Part {
+      headers: List.filled(rng.below(3), Header { name: "A", value: "1" }),
+      body: List.filled(rng.below(100), u8('x')),
+    })
+
+    write_multipart(parts, Prefix("B".repeat(rng.between(1, 40))))
+  })
+
+  block = messages.flat_map(message => message.bytes[..])
+  times = 64 * megabyte / block.size
+  var per_block = Totals {}
+  for message in messages {
+    var reader = MultipartReader(message.boundary)
+    reader.push(message.bytes)
+    take_events(edit reader, edit per_block)
+  }
+
+  check_within(
+    linear_time,
+    "mixed messages, with up to 64 MB waiting",
+    2 * times * block.size,
+    Totals {
+      sections: 2 * times * per_block.sections,
+      body_bytes: 2 * times * per_block.body_bytes,
+    },
+    () => {
+      var reader = MultipartReader(messages[0].boundary), totals = Totals {}
+      for _ in 0..times { reader.push(block) }
+      for round in 0..2 * times {
+        if round < times { reader.push(block) } else { reader.finish() }
+        for index in 1..=messages.size {
+          take_events(edit reader, edit totals)
+          go_on(edit reader, messages[index % messages.size].boundary)
+        }
       }
 
       totals
@@ -642,6 +689,7 @@ fn main() {
   check_kept_after_large_chunks()
   check_kept_checksums()
   check_hostile_multipart()
+  check_message_backlog()
   check_many_messages()
   check_streamed_multipart()
   check_whole_multipart()
