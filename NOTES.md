@@ -19,6 +19,7 @@
 13. A picked boundary is my prefix followed by nothing but digits, and is in none of the parts.
 14. The same prefix and parts always get the same boundary.
 15. Unless I start a new section, a whole read never gives me any of a body that's already over my limit, however the input is chunked.
+16. Going on to the next message loses and repeats no byte, and its cost doesn't depend on how much input is waiting.
 
 ## Other rules
 - An `expect_` call in the middle of a section abandons it. What was held back belongs to the new section.
@@ -28,6 +29,7 @@
 - A part's headers wait for the bytes after their empty line, since its CR LF may turn out to begin a boundary line. If it does, it doesn't count toward their limit.
 - Unfinished headers that are over their limit when the input ends fail as too long, and aren't reported as cut off.
 - A multipart failure leaves the headers or the boundary line at fault unread. What's pushed after a failure, or after the message's end, is kept as unread too.
+- A message that has failed or was cut off never returns its closing line, so `start_next_message` refuses to go on from it.
 - A multipart writer can be closed with no parts. An empty body piece is out of order wherever any other would be.
 - While a boundary is in a part, it gets the digit that follows it least often there, and the lowest wins a tie. Occurrences that overlap all count.
 - If it would then match across the end of a part, it gets the lowest digit that spoils each such match, starting with the match that takes the fewest bytes of a part.

@@ -135,7 +135,7 @@ fn print_ready(edit reader: MultipartReader) {
 | `:headers(headers, bytes)` | A part's headers, in order, with their case and repeats. Continued lines are joined and values are trimmed, but nothing is decoded. |
 | `:body(piece)` | As much of the part's body as is certain. |
 | `:part_end(line)` | The part is complete, and this is the boundary line after it. |
-| `:message_end` | The last line was the closing one. What follows it is in `unread()`, which you can push into another reader. |
+| `:message_end` | The last line was the closing one. What follows it is in `unread()`, and `start_next_message` goes on to it. |
 | `:cut_off` | The input ended with no closing line. The open part gets no end, and unfinished headers stay unread. |
 | `:needs_input` | Call `push` or `finish`. |
 
@@ -146,7 +146,46 @@ A boundary line is CR LF, `--`, the boundary, another `--` on the closing line, 
 - `:headers_too_long(limit)`, as soon as a part's headers and their empty line are certain to take more than `max_headers_size` bytes. That's 16,384 unless you give it.
 - `:bad_header`, if the complete headers have a lone CR or LF, or a line that isn't a name, a colon and a value. A name is printable ASCII with no spaces.
 
-After a failure or `:message_end`, all that you push piles up in `unread()`, so stop pushing. The number of parts and the size of a body are yours to limit.
+After a failure or `:message_end`, all that you push piles up in `unread()`, so stop pushing, unless you go on to another message. The number of parts and the size of a body are yours to limit.
+
+### Several messages in a row
+Keep the same reader, and call `start_next_message(boundary)` after each message. The reader then acts as a new one would, given the unread bytes, the same `max_headers_size`, and a `finish()` if it has had one. Don't push `unread()` into a new reader instead. That copies all the bytes that are waiting, so with many messages in a chunk, the time grows with the square of the chunk.
+
+```stet
+import you/delimited { MultipartReader }
+
+fn main() {
+  var reader = MultipartReader("B")
+  for chunk in ["--B\r\n\r\none\r\n--B--\r\n--B\r\n", "\r\ntwo\r\n--B--\r\n"] {
+    reader.push(chunk)
+    print_bodies(edit reader)
+  }
+
+  reader.finish()
+  print_bodies(edit reader)
+}
+
+data CutOff {}
+
+// Prints "body one" and "body two".
+fn print_bodies(edit reader: MultipartReader) {
+  loop {
+    match reader.next() {
+      :preamble(_) | :preamble_end(_) | :headers(_, _) | :part_end(_) => {}
+      :body(piece) => Console.print("body {piece.utf8_lossy()}")
+      :message_end => {
+        // Wait until another message has begun, or a clean end would be reported as cut off.
+        if reader.unread().is_empty() { return }
+        reader.start_next_message("B")
+      }
+      :needs_input => return
+      :cut_off => fail CutOff {}
+    }
+  }
+}
+```
+
+`start_next_message` fails with `BadBoundary` as `MultipartReader` does. Otherwise it fails with `MessageNotEnded` until `next()` has returned the closing line, in a `:part_end` or a `:preamble_end`. A refusal changes nothing.
 
 ## Writing multipart
 ```stet
@@ -195,7 +234,7 @@ The exception to linear time is a switch to another kind of section, or to other
 
 On one core, test/large.stet passed counted bodies at 24 GB/s, parts with two MIME delimiters at 6 GB/s or more, and 40-byte lines at 1 GB/s. A hostile input, where every byte is a section, ran at 15 MB/s.
 
-Reading multipart takes linear time, whatever the message. If you take out what's ready after each push, it needs memory for about the largest chunk and one part's headers. Writing a binary body straight into a reader ran at 3 GB/s, and the slowest hostile message, pushed a byte at a time, at 35 MB/s.
+Reading multipart takes linear time, whatever the message, and however many follow it by `start_next_message`. If you take out what's ready after each push, it needs memory for about the largest chunk and one part's headers. Writing a binary body straight into a reader ran at 3 GB/s, and the slowest hostile message, pushed a byte at a time, at 35 MB/s.
 
 ## What's proved
 Of each call (delimited.stet and writer.stet):
@@ -222,6 +261,7 @@ Of multipart (multipart_reader.stet and multipart_writer.stet):
 - Each event and failure is the right one for the whole input, whatever is pushed later, so chunking can't change where the preamble, headers, bodies or message end, or which failure comes. Headers are parsed from the right bytes. The names and values that come out, and which headers fail as `:bad_header`, are only tested.
 - When `next` asks for input, it's holding back fewer than 142 bytes, or fewer than `max_headers_size` + 142 if it's in a part's headers. Returned bytes don't pile up, just as in a `Reader`.
 - `next` always comes to an end, and never asks for input after `finish()`.
+- `start_next_message` is refused exactly when its boundary is bad or the closing line hasn't been returned, and a refusal changes nothing. Otherwise the reader is at the start of a message with that boundary, with the same unread bytes, limit and `finish()`. It takes a bounded number of steps, however much input is waiting.
 - A boundary that you give is accepted exactly when it's 1 to 70 printable ASCII characters, the last not a space.
 - Both writers return exactly the format: for each part its boundary line, headers, an empty line, the body and CR LF, and then the closing line.
 - `write_multipart` fails exactly when a header has a bad name, a CR or LF, or a space or tab at an end of its value.
@@ -230,7 +270,7 @@ Of multipart (multipart_reader.stet and multipart_writer.stet):
 
 Where the proofs stop:
 - The rules about many calls together, apart from the one about whatever calls came before, are proved for a caller who pushes only when the reader asks, and switches only when a section has ended. If you push sooner, or abandon a section, the rules about each call still hold.
-- Speed isn't proved. The proofs say how far a search has got, and not how many bytes it read to get there.
+- Speed isn't proved, apart from `start_next_message`'s steps. The proofs say how far a search has got, and not how many bytes it read to get there.
 - Memory is counted as bytes of input, which leaves out a list's spare room and the delimiters' tables.
 
 A `push` after `finish()`, and a count or `max_size` that isn't a `Size`, are checked at run time, and panic. `stet add` has no unproved guard or loop to warn of, which test/add.sh checks.
@@ -245,6 +285,6 @@ A `push` after `finish()`, and a count or `max_size` that isn't a `Size`, are ch
 - That a multipart message which was written reads back the same, and that `write_multipart`'s boundary is one that a reader accepts.
 - How headers are parsed, and which failure a writer names when it refuses.
 - That multipart events and failures come as soon as they're certain.
-- That reading multipart takes linear time and little real memory. test/large.stet tries hostile messages, and passes 512 MB from a writer to a reader in 2 MB.
+- That reading multipart takes linear time and little real memory. test/large.stet tries hostile messages and many messages in one chunk, and passes 512 MB from a writer to a reader in 2 MB.
 
-The reader is also compared with a plain version, on random mixes of sections and chunks, with a caller who pushes ahead or abandons sections, call by call with any limits, and on every short input for every pair of short delimiters. The multipart reader and `MultipartWriter` are compared with plain versions too, on random messages, chunks and steps.
+The reader is also compared with a plain version, on random mixes of sections and chunks, with a caller who pushes ahead or abandons sections, call by call with any limits, and on every short input for every pair of short delimiters. The multipart reader and `MultipartWriter` are compared with plain versions too, on random messages, runs of messages, chunks and steps.

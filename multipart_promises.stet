@@ -10,6 +10,13 @@ pub spec fn MultipartReader.has_settings_of(self, other: MultipartReader) -> Boo
   @boundary.delimiter == other.boundary.delimiter and @max_headers_size == other.max_headers_size
 }
 
+// The first unread byte is the first of a message with these settings.
+spec fn MultipartReader.is_at_start(self, boundary: [u8], max_headers_size: Size) -> Bool {
+  @stage is :start
+    and @max_headers_size == max_headers_size
+    and @boundary.delimiter == "\r\n--".bytes + boundary
+}
+
 // What `next` has failed with, if it has.
 pub spec fn MultipartReader.failure(self) -> BadMultipart? {
   if @stage is :failed(problem) { problem } else { none }

@@ -19,8 +19,8 @@ pub type MultipartReader {
     search.is_sound(@boundary, @unread(), @is_finished(), @max_headers_size)
   }
   claim every pub method except [push] { @bytes_kept() <= (old self).bytes_kept() }
-  claim every pub method { @has_settings_of(old self) }
-  claim every pub method except [next] { identical(@stage, old @stage) }
+  claim every pub method except [start_next_message] { @has_settings_of(old self) }
+  claim every pub method except [next, start_next_message] { identical(@stage, old @stage) }
 
 type Stage = start | preamble | headers(HeaderSearch) | body | closed | failed(BadMultipart)
 
@@ -58,17 +58,20 @@ BadMultipart is Shown {
   }
 }
 
+// The reader hasn't returned its message's closing line, so it can't go on to another.
+pub data MessageNotEnded {}
+
+MessageNotEnded is Shown {
+  fn text(self) -> Text { "the message's closing line hasn't been read" }
+}
+
 // The boundary is given without its dashes. `max_headers_size` is for each part's headers, and
 // counts their empty line.
 pub fn MultipartReader.new(boundary: [u8], max_headers_size: Size = 16_384) -> MultipartReader
     fails BadBoundary {
   claim succeeds == is_boundary(boundary)
   claim if succeeds { result.unread().is_empty() and not result.is_finished() }
-  claim if succeeds {
-    result.stage is :start
-      and result.max_headers_size == max_headers_size
-      and result.boundary.delimiter == "\r\n--".bytes + boundary
-  }
+  claim if succeeds { result.is_at_start(boundary, max_headers_size) }
 
   MultipartReader { input: Reader(), boundary: Boundary(boundary), max_headers_size, stage: :start }
 }
@@ -93,6 +96,32 @@ pub fn MultipartReader.is_finished(self) -> Bool { @input.is_finished }
 
 // The bytes that have been pushed but not returned, such as those after the closing line.
 pub fn MultipartReader.unread(self) -> [u8] { @input.unread() }
+
+// Goes on to the message that starts at the first unread byte, once the closing line has been
+// returned. The reader then acts as a new one would, given the unread bytes, the same
+// `max_headers_size`, and a `finish` if it has had one.
+pub fn MultipartReader.start_next_message(edit self, boundary: [u8])
+    fails BadBoundary | MessageNotEnded {
+  claim if not is_boundary(boundary) {
+    fails BadBoundary
+  } else if old @stage is not :closed {
+    fails MessageNotEnded
+  } else {
+    succeeds
+  }
+
+  claim if fails { identical(self, old self) }
+  claim if succeeds { @is_at_start(boundary, old @max_headers_size) }
+  claim @unread() == (old self).unread() and @is_finished() == (old self).is_finished()
+
+  // The work doesn't depend on how much input is waiting.
+  claim cost.steps() <= 200
+
+  checked = Boundary(boundary)
+  if @stage is not :closed { fail MessageNotEnded {} }
+  @boundary = checked
+  @stage = :start
+}
 
 // Returns the next thing that's certain. `:message_end`, `:cut_off` and a failure all repeat.
 pub fn MultipartReader.next(edit self) -> MultipartEvent fails BadMultipart {

@@ -511,14 +511,6 @@ fn check_hostile_multipart() {
   )
 }
 
-// Goes on to the next message as README.md says to.
-fn go_on(edit reader: MultipartReader, boundary: Str) {
-  var next = MultipartReader(boundary)
-  next.push(reader.unread())
-  if reader.is_finished() { next.finish() }
-  reader = next
-}
-
 fn check_many_messages() {
   times = 80_000
   chunk = "--B\r\nA: 1\r\n\r\n{"x".repeat(78)}\r\n--B--\r\n".repeat(times)
@@ -532,7 +524,7 @@ fn check_many_messages() {
       reader.push(chunk)
       for _ in 0..times {
         take_events(edit reader, edit totals)
-        go_on(edit reader, "B")
+        reader.start_next_message("B")
       }
 
       totals
@@ -577,7 +569,7 @@ fn check_message_backlog() {
         if round < times { reader.push(block) } else { reader.finish() }
         for index in 1..=messages.size {
           take_events(edit reader, edit totals)
-          go_on(edit reader, messages[index % messages.size].boundary)
+          reader.start_next_message(messages[index % messages.size].boundary)
         }
       }
 

@@ -1,7 +1,7 @@
 // Compares the multipart reader with a plain version that's written from the ticket. That sees the
 // whole input at once, and shares no code with the reader.
 
-import delimited { Header, MultipartReader }
+import delimited { Header, MessageNotEnded, MultipartReader }
 import random { Rng }
 import ./outcome { Outcome, ReadPart, read }
 
@@ -136,6 +136,46 @@ test "any message, in any chunks, is read as the plain version reads it" (seed: 
     chunks = random_chunks(edit rng, input)
     expect read(MultipartReader(boundary, limit), chunks.map(chunk => chunk[..]), is_final: true)
       == plain_outcome(input, boundary, limit)
+  }
+}
+
+// Takes out what's ready, up to the message's end. Returns false if it stopped short of that.
+fn pass_message(edit reader: MultipartReader) -> Bool {
+  loop {
+    event = reader.next() catch _ { return false }
+    if event is :message_end | :cut_off | :needs_input { return event is :message_end }
+  }
+}
+
+test "each message of several, in any chunks, is read as the plain version reads it" (seed: Int) {
+  var rng = random.new(seed)
+  for _ in 0..20 {
+    in_order = List.filled_by(4, _ => copy boundaries[rng.below(boundaries.size)])
+    var rest = List<u8>()
+    for boundary in in_order {
+      rest += random_message(edit rng, boundary) + "\r\n--{boundary}--\r\n".bytes
+    }
+
+    limit = random_limit(edit rng)
+    var reader = MultipartReader(in_order[0], limit), chunks = random_chunks(edit rng, rest)
+    for index, boundary in in_order {
+      if index > 0 { reader.start_next_message(boundary) }
+
+      // One copy of the reader reads to the very end, and the other only as far as it has to.
+      expected = plain_outcome(rest, boundary, limit)
+      expect read(reader, chunks.map(chunk => chunk[..]), is_final: true) == expected
+      while not pass_message(edit reader) and not reader.is_finished() {
+        expect reader.start_next_message("B") fails MessageNotEnded {}
+        if chunks.is_empty() { reader.finish() } else { reader.push(chunks.remove(0)) }
+      }
+
+      if expected.ending is not :message_end {
+        expect reader.start_next_message("B") fails MessageNotEnded {}
+        break
+      }
+
+      rest = expected.unread
+    }
   }
 }
 

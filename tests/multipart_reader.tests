@@ -1,4 +1,4 @@
-import delimited { BadBoundary, BadMultipart, MultipartReader }
+import delimited { BadBoundary, BadMultipart, MessageNotEnded, MultipartReader }
 import ./outcome { Outcome, ReadPart, header, read }
 
 // The outcome has to be the same whole, cut in two anywhere, and a byte at a time.
@@ -112,4 +112,59 @@ test "the boundary is checked" {
   expect MultipartReader(each("", "a ", "a\n", "a".repeat(71))) fails BadBoundary {}
 }
 
+test "a reader goes on to another message, once it has returned the closing line" {
+  var reader = MultipartReader("B")
+  reader.push("--B\r\n\r\nx\r\n--B--\r\n--C\r\nA: 1\r\n\r\ny\r\n--C--")
+  reader.finish()
+  expect reader.start_next_message("C") fails MessageNotEnded {}
+  expect reader.start_next_message("") fails BadBoundary {}
+  expect reader.next() == :preamble_end("--B\r\n")
+  expect reader.next() == :headers([], "\r\n")
+  expect reader.next() == :body("x")
+  expect reader.start_next_message("C") fails MessageNotEnded {}
+  expect reader.next() == :part_end("\r\n--B--\r\n")
+
+  // The caller needn't wait for the message's end.
+  if each(true, false) {
+    expect reader.next() == :message_end
+    expect reader.start_next_message("") fails BadBoundary {}
+    expect reader.next() == :message_end
+  }
+
+  reader.start_next_message("C")
+  expect reader.next() == :preamble_end("--C\r\n")
+  expect reader.next() == :headers([header("A", "1")], "A: 1\r\n\r\n")
+  expect reader.next() == :body("y")
+  expect reader.next() == :part_end("\r\n--C--")
+  expect reader.next() == :message_end
+  reader.start_next_message("C")
+  expect reader.next() == :cut_off
+}
+
+test "the next message has the same limit on headers, and there's no going on from a failure" {
+  var reader = MultipartReader("B", 7)
+  reader.push("--B--\r\n--B\r\nA: 1\r\n\r\nx")
+  expect reader.next() == :preamble_end("--B--\r\n")
+  expect reader.next() == :message_end
+  reader.start_next_message("B")
+  expect reader.next() == :preamble_end("--B\r\n")
+  expect reader.next() fails :headers_too_long(7)
+  expect reader.start_next_message("B") fails MessageNotEnded {}
+  expect reader.next() fails :headers_too_long(7)
+}
+
+test "each refusal to go on can be caught by its type" {
+  (boundary, expected) = each(("", "boundary"), ("C", "not ended"))
+  var reader = MultipartReader("B"), caught = ""
+  reader.start_next_message(boundary) catch refusal {
+    caught = match refusal {
+      BadBoundary(_) => "boundary"
+      MessageNotEnded(_) => "not ended"
+    }
+  }
+
+  expect caught == expected
+}
+
+expect "{MessageNotEnded {}}" == "the message's closing line hasn't been read"
 expect "{BadMultipart.headers_too_long(7)}".contains("max_headers_size of 7 bytes")

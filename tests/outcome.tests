@@ -18,7 +18,7 @@ pub fn header(name: Str, value: [u8]) -> Header { Header { name, value } }
 // Takes out what's ready after each chunk. It checks the events' order, that they and what's unread
 // add up to the input, and that the ending repeats.
 pub fn read(take reader: MultipartReader, chunks: [[u8]], is_final: Bool) -> Outcome {
-  var outcome = Outcome {}, pushed = List<u8>(), returned = List<u8>()
+  var outcome = Outcome {}, pushed = copy reader.unread(), returned = List<u8>()
   for chunk in chunks {
     reader.push(chunk)
     pushed.extend(chunk)
