@@ -1,5 +1,6 @@
 // Finds the earliest of several delimiters, and the longest of those that start there.
 
+import codec
 import ./pattern { Candidate, Pattern }
 import ./rules { has_same_members, is_body }
 import ./stop { Stop }
@@ -9,8 +10,22 @@ const first_horizon = 256
 
 // A set of delimiters that's ready to search for. Copies share their tables, so build it once, and
 // use it for any number of sections and readers.
-pub type Delimiters { longest_first: Frozen<List<Pattern>> }
-  claim is_longest_first(@longest_first.value)
+pub type Delimiters {
+  longest_first: Frozen<List<Pattern>>,
+
+  // Each delimiter in hex, which is what sets are compared by. JavaScript compares two copies of
+  // one text at once, but would go through two copies of the tables in full.
+  key: Frozen<List<Text>>,
+}
+  claim is_longest_first(@longest_first.value) and is_key_of(@key.value, @longest_first.value)
+
+// A key can be decoded again, so no two sets have the same one.
+spec fn is_key_of(key: [Text], patterns: [Pattern]) -> Bool {
+  key.size == patterns.size and every index, pattern in patterns {
+    key[index] == codec.hex_of(pattern.bytes)
+      and codec.hex_decoded(key[index]) == some(pattern.bytes)
+  }
+}
 
 pub spec fn Delimiters.all(self) -> [List<u8>] {
   @longest_first.value.map(pattern => pattern.bytes)
@@ -55,19 +70,20 @@ pub fn Delimiters.new(delimiters: [[u8]]) -> Delimiters fails EmptyDelimiter {
 
   var in_order = delimiters.sorted_by(bytes => (-bytes.size, bytes))
   in_order.dedup()
-  Delimiters { longest_first: Frozen.of(in_order.map(bytes => Pattern(bytes))) }
+  Delimiters {
+    longest_first: Frozen.of(in_order.map(bytes => Pattern(bytes))),
+    key: Frozen.of(in_order.map(bytes => codec.hex(bytes))),
+  }
 }
 
 // Each pattern has a candidate, which lasts from one call, and one section, to the next.
-pub type DelimiterSearch { patterns: Frozen<List<Pattern>>, candidates: List<Candidate> }
-  claim is_longest_first(@patterns.value) and @candidates.size == @patterns.size
+pub type DelimiterSearch { set: Delimiters, candidates: List<Candidate> }
+  claim @candidates.size == @set.longest_first.size
 
-pub spec fn DelimiterSearch.all(self) -> [List<u8>] {
-  @patterns.value.map(pattern => pattern.bytes)
-}
+pub spec fn DelimiterSearch.all(self) -> [List<u8>] { @set.all() }
 
 pub spec fn DelimiterSearch.is_sound(self, unread: [u8], is_final: Bool) -> Bool {
-  every index, pattern in @patterns.value {
+  every index, pattern in @set.longest_first.value {
     @candidates[index].is_sound(pattern.bytes, unread, is_final)
   }
 }
@@ -86,16 +102,17 @@ pub spec fn DelimiterSearch.is_ahead_at_most(
   earlier: DelimiterSearch,
 ) -> Bool {
   @candidates.size == earlier.candidates.size and every index, candidate in @candidates {
-    candidate.end() <= max(earlier.candidates[index].end(), distance + @patterns[index].bytes.size)
+    candidate.end()
+      <= max(earlier.candidates[index].end(), distance + @set.longest_first[index].bytes.size)
   }
 }
 
 pub fn DelimiterSearch.new(delimiters: Delimiters) -> DelimiterSearch {
-  patterns = delimiters.longest_first
-  DelimiterSearch { patterns, candidates: List.filled(patterns.size, Candidate {}) }
+  candidates = List.filled(delimiters.longest_first.size, Candidate {})
+  DelimiterSearch { set: delimiters, candidates }
 }
 
-// Copies of one `Delimiters` share their tables, so for those this doesn't compare any bytes.
+// Copies of one `Delimiters` share their key, so for those this doesn't compare any bytes.
 pub fn DelimiterSearch.is_for(self, delimiters: Delimiters) -> Bool {
   claim result == (@all() == delimiters.all())
   claim result == has_same_members(@all(), delimiters.all())
@@ -104,15 +121,15 @@ pub fn DelimiterSearch.is_for(self, delimiters: Delimiters) -> Bool {
     same_members_sorted(@all(), delimiters.all(), (a, b) => comes_before(a, b))
   }
 
-  @patterns == delimiters.longest_first
+  @set.key == delimiters.key
 }
 
-// Takes on tables that equal its own, so that `is_for` needn't compare their bytes again.
+// Takes on a set that equals its own, so that `is_for` needn't compare their bytes again.
 pub fn DelimiterSearch.share_tables(edit self, delimiters: Delimiters) {
   proved require @is_for(delimiters)
   claim identical(self, old self)
 
-  @patterns = delimiters.longest_first
+  @set = delimiters
 }
 
 // `is_final` says that no more bytes will follow `unread`.
@@ -157,7 +174,7 @@ fn DelimiterSearch.find_before(edit self, horizon: Size, unread: [u8], is_final:
 
   var stop = Stop { body: unread.size }
   spec var best = 0
-  for index, pattern in @patterns.value {
+  for index, pattern in @set.longest_first.value {
     // `best` is the first pattern whose candidate is the earliest so far, and `stop` describes it.
     invariant every i in 0..index { @candidates[i].at >= stop.body }
     invariant if stop.body == unread.size {
@@ -167,8 +184,9 @@ fn DelimiterSearch.find_before(edit self, horizon: Size, unread: [u8], is_final:
         and @candidates[best].at == stop.body
         and (every i in 0..best { @candidates[i].at > stop.body })
         and match stop.delimiter {
-          some(size) => size == @candidates[best].matched and size == @patterns[best].bytes.size
-          none => @candidates[best].matched < @patterns[best].bytes.size
+          some(size) =>
+            size == @candidates[best].matched and size == @set.longest_first[best].bytes.size
+          none => @candidates[best].matched < @set.longest_first[best].bytes.size
             and (stop.body >= horizon
               or (not is_final and stop.body + @candidates[best].matched == unread.size))
         }
@@ -200,7 +218,7 @@ pub fn DelimiterSearch.release(
   claim @is_sound(unread[size..], is_final) and @all() == (old self).all()
   claim @has_kept_up(old self, size) and @is_ahead_at_most(0, old self)
 
-  for index, pattern in @patterns.value {
+  for index, pattern in @set.longest_first.value {
     @candidates[index] = pattern.release(@candidates[index], size, unread, is_final)
   }
 }
