@@ -10,7 +10,7 @@
 4. A counted body has exactly the bytes that I asked for, whatever they are.
 5. I get body bytes as soon as they're certain. Only a tail that might begin a delimiter is held back.
 6. A chosen boundary never matches early, whether inside a part or across the end of one.
-7. While I keep expecting the same delimiters, no input, however it's chunked, makes the reader search the same bytes over and over. That holds even if I name them again before each section.
+7. While I keep expecting the same delimiters, no input, however it's chunked, makes the reader search the same bytes over and over. That holds even if I name them again before each section. Naming the same set again doesn't cost its length, in any build, though naming one that was built apart may.
 8. If I take out what's ready after each push, reading in pieces doesn't take more memory as the input grows. A small piece that I keep takes little memory, whatever came before it.
 9. What it costs to read a section, or to have it refused, doesn't depend on how much input is waiting behind it, even if I switch after each one.
 10. A multipart message that I write reads back as the same headers and bodies, given room for the headers.

@@ -228,9 +228,11 @@ Its boundary and headers follow the same rules. A step also fails with `OutOfOrd
 ## Speed
 Time is linear in the input for each delimiter, whatever the delimiter's length and however the input is chunked. Each delimiter is sought separately, which suits a handful and not thousands. If you take out what's ready after each push, `next_piece` needs memory for about the largest chunk and the longest delimiter.
 
-The exception to linear time is a switch to another kind of section, or to other delimiters, which starts a new search. That's usually cheap, but two things can make it slow:
+One exception to linear time is a switch to another kind of section, or to other delimiters, which starts a new search. That's usually cheap, but two things can make it slow:
 - Each switch can cost as much as the longest delimiter. If a peer chooses one of several delimiters, limit its length.
 - If you switch away from a section that `next_whole` was waiting on, all that it had looked at is searched again. A `max_size` limits that.
+
+The other exception is naming a `Delimiters` that was built apart from the one in force. Even if the two are equal, that may cost their length, as a switch does, so two equal sets that are named by turns cost it each time. Naming the same one again, or a copy of it, doesn't.
 
 On one core, test/large.stet passed counted bodies at 24 GB/s, parts with two MIME delimiters at 6 GB/s or more, and 40-byte lines at 1 GB/s. A hostile input, where every byte is a section, ran at 15 MB/s.
 
@@ -279,7 +281,7 @@ A `push` after `finish()`, and a count or `max_size` that isn't a `Size`, are ch
 - That searched bytes aren't read again. A test plants a delimiter among them, and expects it to go unnoticed.
 - That time is linear, and that real memory stays small. test/large.stet stops and names a hostile input that takes 20 seconds, or a stream of 512 MB that takes 2 MB of memory.
 - That a small piece, and a reader that has gone on to small chunks, don't keep the room that a large chunk needed.
-- That switching after each field or each refusal in a large chunk stays fast, as do naming the same delimiters again and the writer. test/builds.sh also times naming them again in JavaScript and Wasm builds.
+- That switching after each field or each refusal in a large chunk stays fast, as do naming the same `Delimiters` again and the writer. test/builds.sh also times naming it again in JavaScript and Wasm builds.
 - Which digits a boundary gets. That's compared with a plain version, wherever the plain version's boundary wouldn't match across the end of a part.
 - That a boundary is short, and that one with no prefix given is still safe with MIME's `\r\n--` before it.
 - That a multipart message which was written reads back the same, and that `write_multipart`'s boundary is one that a reader accepts.
