@@ -109,12 +109,15 @@ fn main() {
 }
 
 data CutOff {}
+data HasPreamble {}
 
 // Prints the header, "body hel", "body lo" and "end of part".
 fn print_ready(edit reader: MultipartReader) {
   loop {
     match reader.next() {
-      :preamble(_) | :preamble_end(_) => {}
+      // An upload has no preamble, so this could be a part whose boundary line was spoiled.
+      :preamble(_) => fail HasPreamble {}
+      :preamble_end(_) => {}
       :headers(headers, _) =>
         for header in headers { Console.print("{header.name}: {header.value.utf8_lossy()}") }
       :body(piece) => Console.print("body {piece.utf8_lossy()}")
@@ -141,6 +144,13 @@ fn print_ready(edit reader: MultipartReader) {
 
 A boundary line is CR LF, `--`, the boundary, another `--` on the closing line, up to 64 spaces or tabs, and CR LF. The message's first needs no CR LF before it, and the input's end can replace the closing line's last one. Anything else is content.
 
+**A boundary line that's nearly right is content too, so parts or messages can merge with no failure.**
+- After a stray LF or a byte order mark, the first boundary line and the whole first part are preamble. If you throw the preamble away, that part goes missing. So when you read an upload, fail on `:preamble`, as the example does. That doesn't suit mail, which often has a real preamble.
+- If a later boundary line has only an LF before it, the next part becomes more of the one before.
+- If another message follows a closing line with no CR LF between them, that line is content, and the two messages become one.
+
+Refusing a preamble only catches the first of these.
+
 `next()` fails with a `BadMultipart`, and then goes on failing the same way:
 - `:too_much_padding`, at a boundary line's 65th space or tab.
 - `:headers_too_long(limit)`, as soon as a part's headers and their empty line are certain to take more than `max_headers_size` bytes. That's 16,384 unless you give it.
@@ -166,12 +176,14 @@ fn main() {
 }
 
 data CutOff {}
+data HasPreamble {}
 
 // Prints "body one" and "body two".
 fn print_bodies(edit reader: MultipartReader) {
   loop {
     match reader.next() {
-      :preamble(_) | :preamble_end(_) | :headers(_, _) | :part_end(_) => {}
+      :preamble(_) => fail HasPreamble {}
+      :preamble_end(_) | :headers(_, _) | :part_end(_) => {}
       :body(piece) => Console.print("body {piece.utf8_lossy()}")
       :message_end => {
         // Wait until another message has begun, or a clean end would be reported as cut off.

@@ -49,6 +49,42 @@ test "near misses are body, and the input's end can complete the closing line" {
   }
 }
 
+test "after a stray LF or byte order mark, the first part is preamble" {
+  first = each("\n", "\u{feff}") + "--B\r\nA: 1\r\n\r\none"
+  expect outcome_of(first + "\r\n--B\r\nA: 2\r\n\r\ntwo\r\n--B--\r\n") == Outcome {
+    preamble: first.bytes,
+    parts: [ReadPart { headers: [header("A", "2")], body: "two" }],
+  }
+}
+
+data HasPreamble {}
+
+// Reads an upload as README.md shows.
+fn bodies_of_upload(input: [u8]) -> List<List<u8>> {
+  var reader = MultipartReader("B"), bodies = List<List<u8>>()
+  reader.push(input)
+  loop {
+    match reader.next() {
+      :preamble(_) => fail HasPreamble {}
+      :body(piece) => bodies.push(piece)
+      :preamble_end(_) | :headers(_, _) | :part_end(_) => {}
+      :message_end | :cut_off | :needs_input => return bodies
+    }
+  }
+}
+
+test "a reader that refuses a preamble doesn't lose the first part" {
+  upload = "--B\r\nA: 1\r\n\r\none\r\n--B\r\nA: 2\r\n\r\ntwo\r\n--B--\r\n"
+  expect bodies_of_upload(each("", "\r\n") + upload) == ["one", "two"]
+  expect bodies_of_upload(each("\n", "\u{feff}") + upload) fails HasPreamble {}
+}
+
+test "a nearly right boundary line merges two parts, or two messages" {
+  body = each("x\n--B\r\n\r\ny", "x\r\n--B----B\r\n\r\ny", "x\r\n--B--\n--B\r\n\r\ny")
+  expect outcome_of("--B\r\n\r\n{body}\r\n--B--\r\n")
+    == Outcome { parts: [ReadPart { body: body.bytes }] }
+}
+
 test "a part can end before, at or after its empty line" {
   input = "--B\r\nA: 1\r\n\r\n--B\r\nA: 2\r\n\r\n\r\n--B\r\nA:\r\n--B\r\n\r\n--B--\r\n"
   expect outcome_of(input) == Outcome {
