@@ -1,7 +1,7 @@
 # Notes
 
 ## Open questions about the spec
-- **What if a prefix is in no part, but would match across the end of one?** The ticket makes it the boundary, but rule 6 forbids that: with the prefix `----`, the part `one-` would be joined as `one-----`, and read back as `one`. Rule 6 wins, so on just those inputs `choose_boundary` and `join` add digits, here to make `----0`. `write_multipart` never needs to, since CR LF follows each of its parts.
+None. The owner has also answered those in REVIEWS.md's first two reviews.
 
 ## Rules that must always hold
 1. No byte is lost, repeated or reordered: the pieces and delimiters that I get add up to exactly what I fed in.
@@ -34,7 +34,7 @@
 - While a boundary is in a part, it gets the digit that follows it least often there, and the lowest wins a tie. Occurrences that overlap all count.
 - If it would then match across the end of a part, it gets the lowest digit that spoils each such match, starting with the match that takes the fewest bytes of a part.
 
-The owner has settled these eight as they were built:
+The owner has settled these nine as they were built:
 - LF and CR LF both end a line, and a lone CR is part of it. A protocol that needs exactly CR LF can ask for that as a delimiter.
 - If the input ends inside a section, the bytes that were held back are released. The caller is told that the input ended, never that the section did.
 - `join` writes the boundary after each part, the last included, with none of MIME's headers or dashes.
@@ -43,3 +43,4 @@ The owner has settled these eight as they were built:
 - `next_whole` doesn't refuse a count over `max_size` until more than `max_size` bytes have come, since the input may be cut off sooner.
 - A multipart message's first boundary line is a result of its own, `:preamble_end`. Each later one goes with the end of the part before it, so the message's end stands for no bytes.
 - A boundary line with too much padding doesn't complete the headers before it, even if it begins with what would have been their empty line. The failure is for the padding, and those headers stay unread.
+- A prefix that's in no part, but would match across the end of one, gets digits from `choose_boundary` and `join`, as rule 6 requires. `write_multipart` never needs to add them, since CR LF follows each of its parts.
