@@ -283,7 +283,7 @@ Of multipart (multipart_reader.stet and multipart_writer.stet):
 - A `MultipartWriter` refuses a step exactly when it's out of order, has a header that `write_multipart` would refuse, or would put `--` and the boundary inside a part, across any pieces. A refusal changes nothing.
 
 Where the proofs stop:
-- The rules about many calls together, apart from the one about whatever calls came before, are proved for a caller who pushes only when the reader asks, and switches only when a section has ended. If you push sooner, or abandon a section, the rules about each call still hold.
+- The rules about how a whole input is split, refused or read back are proved for a caller who pushes only when the reader asks, and switches only when a section has ended. If you push sooner, or abandon a section, the rules about each call still hold, and a whole read still gives none of a body that's over its limit.
 - Speed isn't proved, apart from `start_next_message`'s steps. The proofs say how far a search has got, and not how many bytes it read to get there.
 - Memory is counted as bytes of input, which leaves out a list's spare room and the delimiters' tables.
 
