@@ -275,7 +275,7 @@ Of multipart (multipart_reader.stet and multipart_writer.stet):
 - Each event and failure is the right one for the whole input, whatever is pushed later, so chunking can't change where the preamble, headers, bodies or message end, or which failure comes. Headers are parsed from the right bytes. The names and values that come out, and which headers fail as `:bad_header`, are only tested.
 - When `next` asks for input, it's holding back fewer than 142 bytes, or fewer than `max_headers_size` + 142 if it's in a part's headers. Returned bytes don't pile up, just as in a `Reader`.
 - `next` always comes to an end, and never asks for input after `finish()`.
-- `start_next_message` is refused exactly when its boundary is bad or the closing line hasn't been returned, and a refusal changes nothing. Otherwise the reader is at the start of a message with that boundary, with the same unread bytes, limit and `finish()`. It takes a bounded number of steps, however much input is waiting.
+- `start_next_message` is refused exactly when its boundary is bad or the closing line hasn't been returned, and a refusal changes nothing. Otherwise the reader is at the start of a message with that boundary, with the same unread bytes, limit and `finish()`.
 - A boundary that you give is accepted exactly when it's 1 to 70 printable ASCII characters, the last not a space.
 - Both writers return exactly the format: for each part its boundary line, headers, an empty line, the body and CR LF, and then the closing line.
 - `write_multipart` fails exactly when a header has a bad name, a CR or LF, or a space or tab at an end of its value.
@@ -284,7 +284,7 @@ Of multipart (multipart_reader.stet and multipart_writer.stet):
 
 Where the proofs stop:
 - The rules about how a whole input is split, refused or read back are proved for a caller who pushes only when the reader asks, and switches only when a section has ended. If you push sooner, or abandon a section, the rules about each call still hold, and a whole read still gives none of a body that's over its limit.
-- Speed isn't proved, apart from `start_next_message`'s steps. The proofs say how far a search has got, and not how many bytes it read to get there.
+- Speed isn't proved. The proofs say how far a search has got, and not how many bytes it read to get there.
 - Memory is counted as bytes of input, which leaves out a list's spare room and the delimiters' tables.
 
 A `push` after `finish()`, and a count or `max_size` that isn't a `Size`, are checked at run time, and panic. `stet add` has no unproved guard or loop to warn of, which test/add.sh checks.
@@ -299,6 +299,7 @@ A `push` after `finish()`, and a count or `max_size` that isn't a `Size`, are ch
 - That a multipart message which was written reads back the same, and that `write_multipart`'s boundary is one that a reader accepts.
 - How headers are parsed, and which failure a writer names when it refuses.
 - That multipart events and failures come as soon as they're certain.
+- That what `start_next_message` costs doesn't depend on how much input is waiting.
 - That reading multipart takes linear time and little real memory. test/large.stet tries hostile messages and many messages in one chunk, and passes 512 MB from a writer to a reader in 2 MB.
 
 The reader is also compared with a plain version, on random mixes of sections and chunks, with a caller who pushes ahead or abandons sections, call by call with any limits, and on every short input for every pair of short delimiters. The multipart reader and `MultipartWriter` are compared with plain versions too, on random messages, runs of messages, chunks and steps.

@@ -6,7 +6,6 @@ must only panic explicitly
 
 part multipart_promises, multipart_reader, multipart_writer, promises, writer
 
-import cost
 import system
 import ./src/boundary { Boundary, max_padding }
 import ./src/count { Countdown }

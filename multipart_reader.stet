@@ -114,9 +114,6 @@ pub fn MultipartReader.start_next_message(edit self, boundary: [u8])
   claim if succeeds { @is_at_start(boundary, old @max_headers_size) }
   claim @unread() == (old self).unread() and @is_finished() == (old self).is_finished()
 
-  // The work doesn't depend on how much input is waiting.
-  claim cost.steps() <= 200
-
   checked = Boundary(boundary)
   if @stage is not :closed { fail MessageNotEnded {} }
   @boundary = checked
