@@ -96,6 +96,18 @@ test "a counted body can be read whole" {
   expect reader.next_whole() == :cut_off("d")
 }
 
+test "a counted body is only cut off if some of it came, and a count of zero still ends" {
+  (input, expected) = each(("5\n", Whole.input_ended), ("5\nh", Whole.cut_off("h")))
+  var reader = reader_of(input)
+  reader.finish()
+  expect reader.next_whole() == :section("5", "\n")
+  reader.expect_count(5)
+  expect reader.next_whole() == expected
+  reader.expect_count(0)
+  expect reader.next_whole() == :section("", "")
+  expect reader.next_whole() == :section("", "")
+}
+
 test "max_size doesn't count the delimiter, or a tail that might begin one" {
   var reader = reader_of("abc\r")
   expect reader.next_whole(max_size: 3) == :needs_input
@@ -225,6 +237,27 @@ test "the longest delimiter wins a tie, in whichever order they're given" {
   reader.finish()
   expect reader.next_whole() == :section("2", "--b")
   expect reader.next_whole() == :cut_off("-")
+}
+
+test "a body stays over its limit while its delimiter is undecided" {
+  var reader = reader_until(["--", "--end"], "abcd--e")
+  expect reader.next_whole(3) fails TooLong { max_size: 3 }
+  expect reader.next_piece() == :bytes("abcd")
+  expect reader.next_whole(3) == :needs_input
+  reader.push("ndok--x")
+  expect reader.next_whole(3) fails TooLong { max_size: 3 }
+  expect reader.next_piece() == :end("--end")
+  expect reader.next_whole(3) == :section("ok", "--")
+}
+
+test "naming the same delimiter again starts the count toward max_size afresh" {
+  var reader = reader_until(["--end"], "abcd--e")
+  expect reader.next_piece() == :bytes("abcd")
+  reader.expect_until(Delimiters(["--end"]))
+  reader.push("nd")
+  expect reader.next_whole(0) == :section("", "--end")
+  reader.push("x--end")
+  expect reader.next_whole(0) fails TooLong { max_size: 0 }
 }
 
 test "a tail that was held back belongs to whatever is expected next" {

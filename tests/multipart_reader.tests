@@ -128,6 +128,14 @@ test "the limit on headers counts their empty line" {
   expect outcome_of(input, limit: 7).ending == :failed(:headers_too_long(7))
 }
 
+test "unfinished headers are cut off if they fit, and are too long if they don't" {
+  expect outcome_of("--B\r\nA: 1", is_final: true, limit: 4)
+    == Outcome { ending: :cut_off, unread: "A: 1" }
+  expect outcome_of("--B\r\nA: 1\r", limit: 4) == Outcome { ending: :needs_input, unread: "A: 1\r" }
+  expect outcome_of("--B\r\nA: 1\r", is_final: true, limit: 4)
+    == Outcome { ending: :failed(:headers_too_long(4)), unread: "A: 1\r" }
+}
+
 test "headers may take 16,384 bytes unless there's another limit" {
   value = "v".repeat(16_384 - "A: \r\n\r\n".size)
   reader = MultipartReader("B")
@@ -177,6 +185,18 @@ test "a reader goes on to another message, once it has returned the closing line
   expect reader.next() == :cut_off
 }
 
+test "what's pushed after a message's end belongs to the next message" {
+  var reader = MultipartReader("B")
+  reader.push("--B--\r\nbye\r\n--C")
+  expect reader.next() == :preamble_end("--B--\r\n")
+  expect reader.next() == :message_end
+  reader.push("\r\n\r\nx\r\n--B\r\n--C--\r\n")
+  expect reader.next() == :message_end
+  reader.start_next_message("C")
+  expect read(reader, [], is_final: false)
+    == Outcome { preamble: "bye", parts: [ReadPart { body: "x\r\n--B" }] }
+}
+
 test "the next message has the same limit on headers, and there's no going on from a failure" {
   var reader = MultipartReader("B", 7)
   reader.push("--B--\r\n--B\r\nA: 1\r\n\r\nx")
@@ -204,3 +224,8 @@ test "each refusal to go on can be caught by its type" {
 
 expect "{MessageNotEnded {}}" == "the message's closing line hasn't been read"
 expect "{BadMultipart.headers_too_long(7)}".contains("max_headers_size of 7 bytes")
+expect "{BadMultipart.too_much_padding}" == "a boundary line has more than 64 spaces or tabs"
+expect "{BadMultipart.bad_header}" == "a part has a bad header"
+
+expect "{BadBoundary {}}"
+  == "a boundary has to be 1 to 70 printable ASCII characters, the last not a space"

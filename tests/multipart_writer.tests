@@ -78,6 +78,21 @@ test "a step is refused if it's out of order, or would put the boundary in a par
   expect writer.close() fails OutOfOrder {}
 }
 
+test "a writer can be closed with no parts" {
+  var writer = MultipartWriter("B")
+  expect writer.close() == "--B--\r\n"
+}
+
+test "dashes at the end of one part don't join a boundary at the start of the next" {
+  var writer = MultipartWriter("B")
+  var written = writer.start_part([])
+  written += writer.write_body("--")
+  written += writer.start_part([])
+  written += writer.write_body("B")
+  written += writer.close()
+  expect written == "--B\r\n\r\n--\r\n--B\r\n\r\nB\r\n--B--\r\n"
+}
+
 test "a boundary is noticed across a header's name and value" {
   var writer = MultipartWriter("A: 1")
   expect writer.start_part([header("--A", "1")]) fails BoundaryInPart {}
@@ -93,6 +108,13 @@ test "the longest boundary is noticed across pieces of any size" {
 
 test "the writer checks its boundary" {
   expect MultipartWriter(each("", "a ", "a\n", "a".repeat(71))) fails BadBoundary {}
+}
+
+test "each refusal says what's wrong" {
+  expect "{OutOfOrder {}}" == "a body needs a part, and nothing can follow a message's close"
+  expect "{BoundaryInPart {}}" == "a part can't hold two dashes and the boundary"
+  refusal = UnwritableHeader { name: "A:" }
+  expect "{refusal}" == `the header "A:" wouldn't read back the same`
 }
 
 // Parts are built from these, so that they often hold a boundary line, or a piece of one.
