@@ -8,6 +8,7 @@ part multipart_promises, multipart_reader, multipart_writer, promises, writer
 
 import system
 import ./src/boundary { Boundary, max_padding }
+import ./src/buffer { Buffer }
 import ./src/count { Countdown }
 import ./src/delimiters { DelimiterSearch }
 import ./src/headers { format_headers, parse_headers }
@@ -28,17 +29,15 @@ pub type EmptyDelimiter = delimiters.EmptyDelimiter
 // The reader does no input or output. Give it chunks with `push`, and take out what's ready with
 // `next_piece` or `next_whole`.
 pub type Reader {
-  // The bytes before `start` have been released, and are kept until a `push` drops them.
-  buffer: List<u8>,
-  start: Size,
+  buffer: Buffer,
   pub readonly is_finished: Bool,
   search: Search,
 
   // How much of the current section's body has been released. A stream has no largest size, so this
   // stops at `system.no_limit`, where it's already over every limit.
   body_released: Size,
-} where start <= buffer.size
-  claim @search.is_sound(@buffer[@start..], @is_finished)
+}
+  claim @search.is_sound(@buffer.unread(), @is_finished)
   claim every pub method except [push] { @bytes_kept() <= (old self).bytes_kept() }
   claim every pub method except [expect_line, expect_count, expect_until] { @has_kept_up(old self) }
 
@@ -68,7 +67,7 @@ pub fn Reader.new() -> Reader {
   claim result.unread().is_empty() and not result.is_finished and result.body_released == 0
   claim result.any_of() == line_endings() and result.countdown() is none
 
-  Reader { buffer: [], start: 0, is_finished: false, search: :line(LineSearch()), body_released: 0 }
+  Reader { buffer: Buffer(), is_finished: false, search: :line(LineSearch()), body_released: 0 }
 }
 
 // Adds the next chunk of the input. An empty chunk doesn't mean that the input has ended.
@@ -76,18 +75,10 @@ pub fn Reader.push(edit self, chunk: [u8]) {
   require not @is_finished
   claim @unread() == (old self).unread() + chunk and @body_released == old @body_released
   claim @has_settings_of(old self) and @countdown() == (old self).countdown()
-
-  // Released bytes don't pile up, whatever the chunks' sizes.
   claim @bytes_kept() <= 2 * (old self).unread().size + chunk.size
+  claim @buffer.has_moved_little(old @buffer)
 
-  // Making room never moves more bytes than were released.
-  claim @start == old @start or (old self).unread().size <= old @start
-
-  if @start < @buffer.size - @start { return @buffer.extend(chunk) }
-
-  // The old buffer may have room for far more, which a small piece could then take with it.
-  @buffer = concat([@unread(), chunk])
-  @start = 0
+  @buffer.push(chunk)
 }
 
 // Marks the end of the input, so that nothing more is held back.
@@ -99,7 +90,7 @@ pub fn Reader.finish(edit self) {
 }
 
 // The bytes that have been pushed but not yet released, for handing the stream over to other code.
-pub fn Reader.unread(self) -> [u8] { @buffer[@start..] }
+pub fn Reader.unread(self) -> [u8] { @buffer.unread() }
 
 // Each `expect_` call starts a section at the first unread byte, even if another is under way. Once
 // that section ends, the reader expects another like it until it's told otherwise. Naming the
@@ -156,7 +147,7 @@ pub fn Reader.next_piece(edit self) -> Piece {
   // A switch throws the search away, so it can't run far ahead of what's released.
   claim @is_ahead_at_most(2 * result.released().size + 256, old self)
 
-  stop = @search.find(@buffer[@start..], @is_finished, max_size: Size.largest())
+  stop = @search.find(@buffer.unread(), @is_finished, max_size: Size.largest())
   if stop.body > 0 { return :bytes(@release(stop.body, ends_section: false)) }
   if stop.delimiter is some(size) { return :end(@release(size, ends_section: true)) }
   if @is_finished { :input_ended } else { :needs_input }
@@ -205,7 +196,7 @@ pub fn Reader.next_whole(edit self, max_size: Size = system.default_decode_limit
 
   // The room is negative if the pieces that were taken are already over the limit.
   room = if max_size == system.no_limit { max_size } else { max_size - @body_released }
-  stop = @search.find(@buffer[@start..], @is_finished, max_size: max(room, 0))
+  stop = @search.find(@buffer.unread(), @is_finished, max_size: max(room, 0))
   has_piece_or_end = stop.body > 0 or stop.delimiter is not none
   if stop.body > room and has_piece_or_end { fail TooLong { max_size } }
   if stop.delimiter is some(size) {
@@ -231,9 +222,5 @@ fn Reader.release(edit self, size: Size, ends_section: Bool) -> List<u8> {
 
   @search.release(size, ends_section, proof_only(@unread()), proof_only(@is_finished))
   @body_released = if ends_section { 0 } else { min(@body_released + size, system.no_limit) }
-
-  // Most chunks of a large body leave just as they came, so those aren't copied a second time.
-  if size == @buffer.size { return replace(edit @buffer, []) }
-  @start += size
-  copy @buffer[@start - size..@start]
+  @buffer.release(size)
 }

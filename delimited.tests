@@ -38,7 +38,7 @@ test "released bytes don't pile up" {
   for _ in 0..times {
     reader.push(chunk)
     expect reader.next_piece() is :bytes(_)
-    expect reader.buffer.size <= size + 1
+    expect reader.buffer.bytes.size <= size + 1
   }
 }
 
@@ -296,7 +296,11 @@ test "expecting a line again keeps what the search has learned" {
 
 // Writes over unread bytes behind the search's back. Only a second search of them could notice.
 fn Reader.plant(edit self, bytes: [u8]) {
-  for index, byte in bytes { @buffer[@start + index] = byte }
+  released = @buffer.bytes.size - @unread().size
+  var planted = Buffer()
+  planted.push(concat([@buffer.bytes[..released], bytes, @unread()[bytes.size..]]))
+  _ = planted.release(released)
+  @buffer = planted
 }
 
 test "bytes that have been searched aren't searched again" {

@@ -4,7 +4,7 @@
 part of delimited
 
 // How many bytes of the input are in the reader's memory, whether or not they've been returned.
-pub spec fn MultipartReader.bytes_kept(self) -> Int { @input.bytes_kept() }
+pub spec fn MultipartReader.bytes_kept(self) -> Int { @buffer.bytes.size }
 
 pub spec fn MultipartReader.has_settings_of(self, other: MultipartReader) -> Bool {
   @boundary.delimiter == other.boundary.delimiter and @max_headers_size == other.max_headers_size

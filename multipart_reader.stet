@@ -6,15 +6,16 @@ pub type BadBoundary = boundary.BadBoundary
 pub type Header = headers.Header
 
 // Give it chunks with `push`, and take out what's ready with `next`.
+//
+// It isn't built on a `Reader`, since a boundary line's padding can take far too many forms to list
+// as delimiters.
 pub type MultipartReader {
-  // This only holds the bytes. Its searches aren't used, since a boundary line's padding can take
-  // far too many forms to list as delimiters.
-  input: Reader,
+  buffer: Buffer,
+  has_input_ended: Bool,
   boundary: Boundary,
   max_headers_size: Size,
   stage: Stage,
 }
-  claim @input.countdown() is none
   claim if @stage is :headers(search) {
     search.is_sound(@boundary, @unread(), @is_finished(), @max_headers_size)
   }
@@ -73,7 +74,13 @@ pub fn MultipartReader.new(boundary: [u8], max_headers_size: Size = 16_384) -> M
   claim if succeeds { result.unread().is_empty() and not result.is_finished() }
   claim if succeeds { result.is_at_start(boundary, max_headers_size) }
 
-  MultipartReader { input: Reader(), boundary: Boundary(boundary), max_headers_size, stage: :start }
+  MultipartReader {
+    buffer: Buffer(),
+    has_input_ended: false,
+    boundary: Boundary(boundary),
+    max_headers_size,
+    stage: :start,
+  }
 }
 
 // Adds the next chunk of the input. An empty chunk doesn't mean that the input has ended.
@@ -82,20 +89,20 @@ pub fn MultipartReader.push(edit self, chunk: [u8]) {
   claim @unread() == (old self).unread() + chunk and not @is_finished()
   claim @bytes_kept() <= 2 * (old self).unread().size + chunk.size
 
-  @input.push(chunk)
+  @buffer.push(chunk)
 }
 
 // Marks the end of the input, so that nothing more is held back.
 pub fn MultipartReader.finish(edit self) {
   claim @unread() == (old self).unread() and @is_finished()
 
-  @input.finish()
+  @has_input_ended = true
 }
 
-pub fn MultipartReader.is_finished(self) -> Bool { @input.is_finished }
+pub fn MultipartReader.is_finished(self) -> Bool { @has_input_ended }
 
 // The bytes that have been pushed but not returned, such as those after the closing line.
-pub fn MultipartReader.unread(self) -> [u8] { @input.unread() }
+pub fn MultipartReader.unread(self) -> [u8] { @buffer.unread() }
 
 // Goes on to the message that starts at the first unread byte, once the closing line has been
 // returned. The reader then acts as a new one would, given the unread bytes, the same
@@ -165,14 +172,14 @@ fn MultipartReader.next_content(edit self) -> MultipartEvent fails BadMultipart 
   is_in_part = @stage is :body
   (size, verdict) = find_content_end(@boundary, @unread(), @stage is :start, @is_finished())
   if size > 0 {
-    if is_in_part { return :body(@release(size)) }
+    if is_in_part { return :body(@buffer.release(size)) }
     @stage = :preamble
-    return :preamble(@release(size))
+    return :preamble(@buffer.release(size))
   }
 
   match verdict {
     :line(line_size, is_closing) => {
-      line = @release(line_size)
+      line = @buffer.release(line_size)
       @stage = if is_closing { :closed } else { :headers(HeaderSearch()) }
       if is_in_part { :part_end(line) } else { :preamble_end(line) }
     }
@@ -189,7 +196,7 @@ fn MultipartReader.next_headers(edit self, take search: HeaderSearch) -> Multipa
     :complete(size) => {
       parsed = parse_headers(@unread()[..size]) else fail @stop_at(:bad_header)
       @stage = :body
-      :headers(parsed, @release(size))
+      :headers(parsed, @buffer.release(size))
     }
     :undecided => {
       @stage = :headers(search)
@@ -208,10 +215,4 @@ fn MultipartReader.out_of_input(self) -> MultipartEvent {
 fn MultipartReader.stop_at(edit self, problem: BadMultipart) -> BadMultipart {
   @stage = :failed(problem)
   problem
-}
-
-fn MultipartReader.release(edit self, size: Size) -> List<u8> {
-  proved require size <= @unread().size and @stage is not :headers(_)
-
-  @input.release(size, ends_section: false)
 }

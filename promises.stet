@@ -29,7 +29,7 @@ pub spec fn Reader.expects_until(self, any_of: Delimiters) -> Bool {
 }
 
 // How many bytes of the input are in the reader's memory, whether or not they've been released.
-pub spec fn Reader.bytes_kept(self) -> Int { @buffer.size }
+pub spec fn Reader.bytes_kept(self) -> Int { @buffer.bytes.size }
 
 // No search has lost its place in the input since `earlier`. A `push` releases nothing.
 pub spec fn Reader.has_kept_up(self, earlier: Reader) -> Bool {
