@@ -148,8 +148,8 @@ pub fn Reader.next_piece(edit self) -> Piece {
   claim @is_ahead_at_most(2 * result.released().size + 256, old self)
 
   stop = @search.find(@buffer.unread(), @is_finished, max_size: Size.largest())
-  if stop.body > 0 { return :bytes(@release(stop.body, ends_section: false)) }
-  if stop.delimiter is some(size) { return :end(@release(size, ends_section: true)) }
+  if stop.body > 0 { return :bytes(@release_body(stop.body)) }
+  if stop.delimiter is some(size) { return :end(@release_delimiter(size)) }
   if @is_finished { :input_ended } else { :needs_input }
 }
 
@@ -200,27 +200,40 @@ pub fn Reader.next_whole(edit self, max_size: Size = system.default_decode_limit
   has_piece_or_end = stop.body > 0 or stop.delimiter is not none
   if stop.body > room and has_piece_or_end { fail TooLong { max_size } }
   if stop.delimiter is some(size) {
-    body = @release(stop.body, ends_section: false)
-    return :section(body, @release(size, ends_section: true))
+    body = @release_body(stop.body)
+    return :section(body, @release_delimiter(size))
   }
 
   if not @is_finished { return :needs_input }
-  if stop.body > 0 { :cut_off(@release(stop.body, ends_section: false)) } else { :input_ended }
+  if stop.body > 0 { :cut_off(@release_body(stop.body)) } else { :input_ended }
 }
 
-fn Reader.release(edit self, size: Size, ends_section: Bool) -> List<u8> {
-  proved require size <= @unread().size
-  proved require if @countdown() is some(countdown) { size <= countdown.left }
-  claim result == (old self).unread()[..size] and @unread() == (old self).unread()[size..]
-  claim @has_settings_of(old self) and @has_counted(size, ends_section, old self)
-  claim if (old self).countdown() is some(before) {
-    @countdown() is some(after)
-      and after.left == if ends_section { before.count } else { before.left - size }
-  }
+// Releases some of the current section's body, which counts toward a `max_size`.
+fn Reader.release_body(edit self, size: Size) -> List<u8> {
+  proved require @can_release(size)
+  claim @has_released(result, size, old self) and @has_counted(size, ends_section: false, old self)
+  claim if (old self).countdown() is some(before) { @countdown()?.left == before.left - size }
 
-  claim @has_kept_up(old self) and @is_ahead_at_most(0, old self)
+  @body_released = min(@body_released + size, system.no_limit)
+  @release(size)
+}
 
-  @search.release(size, ends_section, proof_only(@unread()), proof_only(@is_finished))
-  @body_released = if ends_section { 0 } else { min(@body_released + size, system.no_limit) }
+// Releases the current section's delimiter, and starts another section of the same kind.
+fn Reader.release_delimiter(edit self, size: Size) -> List<u8> {
+  proved require @can_release(size)
+  claim @has_released(result, size, old self) and @has_counted(size, ends_section: true, old self)
+  claim if (old self).countdown() is some(before) { @countdown()?.left == before.count }
+
+  delimiter = @release(size)
+  @body_released = 0
+  @search.start_next_section()
+  delimiter
+}
+
+// The search's positions count from the first unread byte, so it has to move with the buffer.
+inline fn Reader.release(edit self, size: Size) -> List<u8> {
+  proved require @can_release(size)
+
+  @search.release(size, proof_only(@unread()), proof_only(@is_finished))
   @buffer.release(size)
 }

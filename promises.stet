@@ -60,6 +60,21 @@ pub spec fn Reader.has_counted(self, size: Int, ends_section: Bool, earlier: Rea
   @body_taken() == if ends_section { 0 } else { min(earlier.body_taken() + size, system.no_limit) }
 }
 
+// There are `size` unread bytes, and they don't run past the end of a counted body.
+spec fn Reader.can_release(self, size: Int) -> Bool {
+  size <= @unread().size and if @countdown() is some(countdown) { size <= countdown.left }
+}
+
+// `bytes` are the first `size` that were unread in `earlier`, and the search has moved with them.
+spec fn Reader.has_released(self, bytes: [u8], size: Int, earlier: Reader) -> Bool {
+  0 <= size <= earlier.unread().size
+    and bytes == earlier.unread()[..size]
+    and @unread() == earlier.unread()[size..]
+    and @has_settings_of(earlier)
+    and @has_kept_up(earlier)
+    and @is_ahead_at_most(0, earlier)
+}
+
 // What `next_piece` has to return for a line, or a body that ends at a delimiter.
 pub spec fn Piece.is_right_until(self, any_of: [List<u8>], unread: [u8], is_final: Bool) -> Bool {
   match self {

@@ -70,12 +70,10 @@ pub fn Search.find(edit self, unread: [u8], is_final: Bool, max_size: Size) -> S
   }
 }
 
-// Moves on, as the first `size` unread bytes are released. If they end the section, the search goes
-// on to another of the same kind.
+// Moves on, as the first `size` unread bytes are released.
 pub fn Search.release(
   edit self,
   size: Size,
-  ends_section: Bool,
   unread: ProofOnly<List<u8>>,
   is_final: ProofOnly<Bool>,
 ) {
@@ -86,10 +84,13 @@ pub fn Search.release(
 
   match edit self {
     :line(search) => search.release(size)
-    :count(countdown) => {
-      countdown.release(size)
-      if ends_section { countdown = Countdown(countdown.count) }
-    }
+    :count(countdown) => countdown.release(size)
     :until(search) => search.release(size, unread, is_final)
   }
+}
+
+// Goes on to another section of the same kind. A count starts afresh, but what a search for
+// delimiters has learned about the unread bytes is still true.
+pub inline fn Search.start_next_section(edit self) {
+  if edit self is :count(countdown) { countdown = Countdown(countdown.count) }
 }
