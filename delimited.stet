@@ -12,6 +12,7 @@ import ./src/buffer { Buffer }
 import ./src/count { Countdown }
 import ./src/delimiters { DelimiterSearch }
 import ./src/headers { format_headers, parse_headers }
+import ./src/limit { body_size, room_left }
 import ./src/line { LineSearch, line_endings }
 import ./src/multipart_rules {
   end_of_headers, header_block, is_boundary, is_content, is_safe_header, longest_line, may_become,
@@ -19,7 +20,7 @@ import ./src/multipart_rules {
 }
 import ./src/part_search { HeaderSearch, find_content_end }
 import ./src/prefix { default_prefix }
-import ./src/rules { has_same_members, is_body, is_longest_match, is_undecided }
+import ./src/rules { has_same_members, is_body, is_longest_match, is_undecided, most_look_ahead }
 import ./src/search { Search }
 
 // Build one with `Delimiters(["--next", "--last"])`, which fails if a delimiter is empty.
@@ -33,9 +34,8 @@ pub type Reader {
   pub readonly is_finished: Bool,
   search: Search,
 
-  // How much of the current section's body has been released. A stream has no largest size, so this
-  // stops at `system.no_limit`, where it's already over every limit.
-  body_released: Size,
+  // How much of the current section's body has been taken, up to `system.no_limit`.
+  taken: Size,
 }
   claim @search.is_sound(@buffer.unread(), @is_finished)
   claim every pub method except [push] { @bytes_kept() <= (old self).bytes_kept() }
@@ -64,16 +64,16 @@ TooLong is Shown {
 
 // A new reader expects lines.
 pub fn Reader.new() -> Reader {
-  claim result.unread().is_empty() and not result.is_finished and result.body_released == 0
+  claim result.unread().is_empty() and not result.is_finished and result.body_taken() == 0
   claim result.any_of() == line_endings() and result.countdown() is none
 
-  Reader { buffer: Buffer(), is_finished: false, search: :line(LineSearch()), body_released: 0 }
+  Reader { buffer: Buffer(), is_finished: false, search: :line(LineSearch()), taken: 0 }
 }
 
 // Adds the next chunk of the input. An empty chunk doesn't mean that the input has ended.
 pub fn Reader.push(edit self, chunk: [u8]) {
   require not @is_finished
-  claim @unread() == (old self).unread() + chunk and @body_released == old @body_released
+  claim @unread() == (old self).unread() + chunk and @body_taken() == (old self).body_taken()
   claim @has_settings_of(old self) and @countdown() == (old self).countdown()
   claim @bytes_kept() <= 2 * (old self).unread().size + chunk.size
   claim @buffer.has_moved_little(old @buffer)
@@ -83,7 +83,8 @@ pub fn Reader.push(edit self, chunk: [u8]) {
 
 // Marks the end of the input, so that nothing more is held back.
 pub fn Reader.finish(edit self) {
-  claim @unread() == (old self).unread() and @is_finished and @body_released == old @body_released
+  claim @unread() == (old self).unread() and @is_finished
+  claim @body_taken() == (old self).body_taken()
   claim @any_of() == (old self).any_of() and @countdown() == (old self).countdown()
 
   @is_finished = true
@@ -100,10 +101,10 @@ pub fn Reader.unread(self) -> [u8] { @buffer.unread() }
 // Says that a line comes next, which ends at LF or CR LF.
 pub fn Reader.expect_line(edit self) {
   claim @unread() == (old self).unread() and @is_finished == old @is_finished
-  claim @any_of() == line_endings() and @countdown() is none and @body_released == 0
-  claim if (old self).expects_line() { identical(self, Reader { ..old self, body_released: 0 }) }
+  claim @any_of() == line_endings() and @countdown() is none and @body_taken() == 0
+  claim if (old self).expects_line() { @has_same_search(old self) }
 
-  @body_released = 0
+  @taken = 0
   if @search is not :line(_) { @search = :line(LineSearch()) }
 }
 
@@ -111,9 +112,9 @@ pub fn Reader.expect_line(edit self) {
 pub fn Reader.expect_count(edit self, count: Size) {
   claim @unread() == (old self).unread() and @is_finished == old @is_finished
   claim @countdown() is some(countdown) and countdown.count == count and countdown.left == count
-  claim @body_released == 0
+  claim @body_taken() == 0
 
-  @body_released = 0
+  @taken = 0
   @search = :count(Countdown(count))
 }
 
@@ -121,12 +122,10 @@ pub fn Reader.expect_count(edit self, count: Size) {
 // longest wins a tie, so a match waits for as long as an earlier or a longer one is still possible.
 pub fn Reader.expect_until(edit self, any_of: Delimiters) {
   claim @unread() == (old self).unread() and @is_finished == old @is_finished
-  claim @any_of() == any_of.all() and @countdown() is none and @body_released == 0
-  claim if (old self).expects_until(any_of) {
-    identical(self, Reader { ..old self, body_released: 0 })
-  }
+  claim @any_of() == any_of.all() and @countdown() is none and @body_taken() == 0
+  claim if (old self).expects_until(any_of) { @has_same_search(old self) }
 
-  @body_released = 0
+  @taken = 0
   if edit @search is :until(search) and search.is_for(any_of) { return search.share_tables(any_of) }
   @search = :until(DelimiterSearch(any_of))
 }
@@ -145,9 +144,9 @@ pub fn Reader.next_piece(edit self) -> Piece {
   }
 
   // A switch throws the search away, so it can't run far ahead of what's released.
-  claim @is_ahead_at_most(2 * result.released().size + 256, old self)
+  claim @is_ahead_at_most(most_look_ahead(result.released().size), old self)
 
-  stop = @search.find(@buffer.unread(), @is_finished, max_size: Size.largest())
+  stop = @search.find(@buffer.unread(), @is_finished, max_size: system.no_limit)
   if stop.body > 0 { return :bytes(@release_body(stop.body)) }
   if stop.delimiter is some(size) { return :end(@release_delimiter(size)) }
   if @is_finished { :input_ended } else { :needs_input }
@@ -158,6 +157,9 @@ pub fn Reader.next_piece(edit self) -> Piece {
 // It fails once the body is known to have more than `max_size` bytes, counting the pieces that
 // were already taken but not the delimiter. It only fails when `next_piece` has a piece or the end
 // to return, and the section can then still be read, or skipped, with that.
+//
+// The default is `system.no_limit` by another name, which has `stet check` warn a server that
+// leaves the limit out.
 pub fn Reader.next_whole(edit self, max_size: Size = system.default_decode_limit) -> Whole
     fails TooLong {
   spec unread = (old self).unread()
@@ -167,7 +169,7 @@ pub fn Reader.next_whole(edit self, max_size: Size = system.default_decode_limit
   claim if fails {
     @unread() == unread
       and @countdown() == (old self).countdown()
-      and @body_released == old @body_released
+      and @body_taken() == (old self).body_taken()
   }
 
   claim if succeeds { result.released() + @unread() == unread }
@@ -184,21 +186,19 @@ pub fn Reader.next_whole(edit self, max_size: Size = system.default_decode_limit
     }
   }
 
-  // A switch throws the search away, so it can't run far ahead of what's asked for or released.
-  claim @is_ahead_at_most(max_size + 1, old self)
+  // A switch throws the search away, so it stops at the first byte that's over the limit.
   claim if max_size < system.no_limit {
-    @is_ahead_at_most(max(max_size - old @body_released, 0) + 1, old self)
+    @is_ahead_at_most(max(max_size - (old self).body_taken(), 0) + 1, old self)
   }
 
+  // Like `next_piece`, it also stays near what it releases, unless it has to wait for more.
   claim if succeeds and result is not :needs_input {
-    @is_ahead_at_most(2 * result.released().size + 256, old self)
+    @is_ahead_at_most(most_look_ahead(result.released().size), old self)
   }
 
-  // The room is negative if the pieces that were taken are already over the limit.
-  room = if max_size == system.no_limit { max_size } else { max_size - @body_released }
-  stop = @search.find(@buffer.unread(), @is_finished, max_size: max(room, 0))
+  stop = @search.find(@buffer.unread(), @is_finished, max_size: room_left(max_size, @taken))
   has_piece_or_end = stop.body > 0 or stop.delimiter is not none
-  if stop.body > room and has_piece_or_end { fail TooLong { max_size } }
+  if has_piece_or_end and body_size(@taken, stop.body) > max_size { fail TooLong { max_size } }
   if stop.delimiter is some(size) {
     body = @release_body(stop.body)
     return :section(body, @release_delimiter(size))
@@ -214,7 +214,7 @@ fn Reader.release_body(edit self, size: Size) -> List<u8> {
   claim @has_released(result, size, old self) and @has_counted(size, ends_section: false, old self)
   claim if (old self).countdown() is some(before) { @countdown()?.left == before.left - size }
 
-  @body_released = min(@body_released + size, system.no_limit)
+  @taken = body_size(@taken, size)
   @release(size)
 }
 
@@ -225,7 +225,7 @@ fn Reader.release_delimiter(edit self, size: Size) -> List<u8> {
   claim if (old self).countdown() is some(before) { @countdown()?.left == before.count }
 
   delimiter = @release(size)
-  @body_released = 0
+  @taken = 0
   @search.start_next_section()
   delimiter
 }

@@ -182,10 +182,10 @@ test "after a refused line's piece, the input can end, or a new line can start" 
 
 test "a body of more than 2^56 bytes is over every limit, but can be read with none" {
   var reader = reader_of("abc")
-  reader.body_released = Size.largest() - 1
+  reader.taken = system.no_limit - 1
   expect reader.next_piece() == :bytes("abc")
   reader.push("d\n")
-  expect reader.next_whole(Size.largest() - 1) fails TooLong { .. }
+  expect reader.next_whole(system.no_limit - 1) fails TooLong { .. }
   expect reader.next_whole() == :section("d", "\n")
 }
 

@@ -42,6 +42,11 @@ pub spec fn Reader.is_ahead_at_most(self, distance: Int, earlier: Reader) -> Boo
   @search.is_ahead_at_most(distance, earlier.search)
 }
 
+// Both hold the same bytes, and their searches know the same things about them.
+spec fn Reader.has_same_search(self, other: Reader) -> Bool {
+  identical(@buffer, other.buffer) and identical(@search, other.search)
+}
+
 // The size of a counted body, and how much of it is still to be released.
 internal spec fn Reader.countdown(self) -> Countdown? { @search.countdown() }
 
@@ -52,8 +57,8 @@ pub spec fn Reader.has_settings_of(self, other: Reader) -> Bool {
     and @countdown()?.count == other.countdown()?.count
 }
 
-// How much of the current section's body has been released, up to `system.no_limit`.
-pub spec fn Reader.body_taken(self) -> Int { @body_released }
+// How much of the current section's body has been taken, up to `system.no_limit`.
+pub spec fn Reader.body_taken(self) -> Int { @taken }
 
 // The `size` bytes that were released since `earlier` count as body, unless they ended the section.
 pub spec fn Reader.has_counted(self, size: Int, ends_section: Bool, earlier: Reader) -> Bool {

@@ -7,6 +7,7 @@ must only panic explicitly
 
 part laws/limits, laws/round_trip, laws/switching
 
+import system
 import ./delimited { Delimiters, Piece, Prefix, Reader, TooLong, Whole, join, never_matches_early }
 import ./src/rules { is_body, is_longest_match, may_occur }
 
@@ -153,7 +154,7 @@ pub fn Stream.read_whole(edit self, max_size: Size) -> Section fails Stuck | Too
 
   claim never fails Stuck
   claim if succeeds { @has_read(result, old self) and result.body.size <= max_size }
-  claim if succeeds and max_size < Size.largest() {
+  claim if succeeds and max_size < system.no_limit {
     taken + result.body.size <= max_size or (result.body.is_empty() and result.delimiter is none)
   }
 

@@ -5,7 +5,7 @@ import ./pattern { Candidate, Pattern }
 import ./rules { has_same_members, is_body }
 import ./stop { Stop }
 
-// How far the first round of a search looks.
+// How far the first round of a search looks. `most_look_ahead` says how far the claims let it.
 const first_horizon = 256
 
 // A set of delimiters that's ready to search for. Copies share their tables, so build it once, and

@@ -50,3 +50,8 @@ pub spec fn is_undecided(any_of: [List<u8>], text: [u8], at: Int, is_final: Bool
 pub spec fn has_same_members(a: [List<u8>], b: [List<u8>]) -> Bool {
   (every delimiter in a { b.has(delimiter) }) and every delimiter in b { a.has(delimiter) }
 }
+
+// How far a search may look, not counting a delimiter's own size, to find a body of `size` bytes.
+// It may look at 256 bytes straight away, so that a short section takes one round, and each later
+// round may double the distance.
+pub spec fn most_look_ahead(size: Int) -> Int { 2 * size + 256 }

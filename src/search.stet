@@ -3,6 +3,7 @@
 import ./count { Countdown }
 import ./delimiters { DelimiterSearch }
 import ./line { LineSearch, line_endings }
+import ./rules { most_look_ahead }
 import ./stop { Stop }
 
 pub type Search = line(LineSearch) | count(Countdown) | until(DelimiterSearch)
@@ -61,7 +62,7 @@ pub fn Search.find(edit self, unread: [u8], is_final: Bool, max_size: Size) -> S
   }
 
   claim @has_kept_up(old self, 0)
-  claim @is_ahead_at_most(min(max_size + 1, 2 * result.body + 256), old self)
+  claim @is_ahead_at_most(min(max_size + 1, most_look_ahead(result.body)), old self)
 
   match edit self {
     :line(search) => search.find(unread, is_final, max_size)

@@ -7,6 +7,7 @@ import delimited {
   write_multipart,
 }
 import random { Rng }
+import system
 import tasks
 
 const kilobyte = 1024
@@ -507,7 +508,7 @@ fn check_hostile_multipart() {
     1,
     Totals { sections: 1 },
     limits: linear_time,
-    max_headers_size: Size.largest(),
+    max_headers_size: system.no_limit,
   )
 }
 

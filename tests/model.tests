@@ -3,6 +3,7 @@
 
 import delimited { Delimiters, Piece, Reader, TooLong, Whole }
 import random { Rng }
+import system
 
 type Request = line | count(Size) | until(List<List<u8>>)
 
@@ -298,7 +299,7 @@ test "any calls, in any order and with any limits, return what the plain version
         }
         4..=5 => expect stream.reader.next_piece() == plain.next_piece()
         else => {
-          max_size = if rng.chance(0.1) { Size.largest() } else { rng.below(16) }
+          max_size = if rng.chance(0.1) { system.no_limit } else { rng.below(16) }
           whole: Whole? = some(stream.reader.next_whole(max_size)) catch TooLong(_) { none }
           expect whole == plain.next_whole(max_size)
         }

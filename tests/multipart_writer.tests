@@ -2,6 +2,7 @@ import delimited {
   BadBoundary, BadPrefix, BoundaryInPart, Header, Multipart, MultipartReader, MultipartWriter,
   OutOfOrder, Part, Prefix, UnwritableHeader, write_multipart,
 }
+import system
 import ./outcome { Outcome, ReadPart, header, read }
 
 test "the chosen boundary is in no header or body" {
@@ -140,7 +141,7 @@ fn header_of(scraps: [Scrap]) -> Header {
 }
 
 fn expect_read_back(bytes: [u8], boundary: Str, parts: [Part], chunk_size: u8) {
-  reader = MultipartReader(boundary, Size.largest())
+  reader = MultipartReader(boundary, system.no_limit)
   expect read(reader, bytes.chunks(Int(chunk_size) + 1).list(), is_final: false)
     == Outcome { parts: parts.map(part => ReadPart { headers: part.headers, body: part.body }) }
 }
