@@ -122,12 +122,16 @@ pub fn Reader.expect_count(edit self, count: Size) {
 // longest wins a tie, so a match waits for as long as an earlier or a longer one is still possible.
 pub fn Reader.expect_until(edit self, any_of: Delimiters) {
   claim @unread() == (old self).unread() and @is_finished == old @is_finished
-  claim @any_of() == any_of.all() and @countdown() is none and @body_taken() == 0
+  claim @any_of() == any_of.any_of() and @countdown() is none and @body_taken() == 0
   claim if (old self).expects_until(any_of) { @has_same_search(old self) }
 
   @taken = 0
-  if edit @search is :until(search) and search.is_for(any_of) { return search.share_tables(any_of) }
-  @search = :until(DelimiterSearch(any_of))
+  if edit @search is :until(search) and search.is_for(any_of) {
+    // The set may have been built apart, and this makes it free to name again.
+    search.share_key(any_of)
+  } else {
+    @search = :until(DelimiterSearch(any_of))
+  }
 }
 
 // Releases as much of the current section's body as is certain, or else its delimiter.

@@ -170,14 +170,14 @@ fn MultipartReader.next_content(edit self) -> MultipartEvent fails BadMultipart 
   proved require @stage is :start | :preamble | :body
 
   is_in_part = @stage is :body
-  (size, verdict) = find_content_end(@boundary, @unread(), @stage is :start, @is_finished())
-  if size > 0 {
-    if is_in_part { return :body(@buffer.release(size)) }
+  content = find_content_end(@boundary, @unread(), @stage is :start, @is_finished())
+  if content.size > 0 {
+    if is_in_part { return :body(@buffer.release(content.size)) }
     @stage = :preamble
-    return :preamble(@buffer.release(size))
+    return :preamble(@buffer.release(content.size))
   }
 
-  match verdict {
+  match content.next {
     :line(line_size, is_closing) => {
       line = @buffer.release(line_size)
       @stage = if is_closing { :closed } else { :headers(HeaderSearch()) }

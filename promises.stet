@@ -19,13 +19,13 @@ pub spec fn Whole.released(self) -> [u8] {
 }
 
 // The delimiters that can end the current section. A counted body has none.
-pub spec fn Reader.any_of(self) -> [List<u8>] { @search.delimiters() }
+pub spec fn Reader.any_of(self) -> [List<u8>] { @search.any_of() }
 
 pub spec fn Reader.expects_line(self) -> Bool { @search is :line(_) }
 
 // The delimiters may be in any order, and may be repeated.
 pub spec fn Reader.expects_until(self, any_of: Delimiters) -> Bool {
-  @search is :until(_) and has_same_members(@any_of(), any_of.all())
+  @search is :until(_) and has_same_members(@any_of(), any_of.any_of())
 }
 
 // How many bytes of the input are in the reader's memory, whether or not they've been released.

@@ -16,7 +16,6 @@ pub data Joined { boundary: Text, bytes: List<u8> }
 pub fn choose_boundary(parts: [[u8]], prefix: Prefix = default_prefix) -> Text {
   claim terminates
   claim result.size > 0 and adds_only_digits(result, prefix.word)
-  claim if is_alphanumeric(prefix.word) { is_alphanumeric(result) }
   claim every part in parts { not part.contains(result) }
   claim every part in parts { never_matches_early(result.bytes, part) }
   claim if every part in parts { never_matches_early(prefix.word, part) } { result == prefix.word }
@@ -68,17 +67,17 @@ fn absent_word(parts: [[u8]], prefix: Prefix) -> Text {
   word
 }
 
-// Adding this digit leaves at most a tenth of the occurrences of `prefix`, so even parts that were
+// Adding this digit leaves at most a tenth of the occurrences of `word`, so even parts that were
 // made to defeat the search get a short boundary in a few passes.
-fn rarest_next_digit(parts: [[u8]], prefix: [u8]) -> Ascii {
-  require not prefix.is_empty()
+fn rarest_next_digit(parts: [[u8]], word: [u8]) -> Ascii {
+  require not word.is_empty()
   claim result.is_digit()
 
   var counts = [0; 10]
   for part in parts {
     var rest = part
-    while rest.find_bytes(prefix) is some(at) {
-      if rest.get(at + prefix.size) is some(next) and next.is_digit() {
+    while rest.find_bytes(word) is some(at) {
+      if rest.get(at + word.size) is some(next) and next.is_digit() {
         // The counts only rank the digits, and any digit is safe, so a count can stop at its limit.
         counts[next - '0'] = counts[next - '0'].saturating_add(1)
       }
@@ -124,6 +123,8 @@ pub spec fn adds_only_digits(boundary: [u8], prefix: [u8]) -> Bool {
     and every at in prefix.size..boundary.size { boundary[at].is_digit() }
 }
 
+// No claim here needs this, but users' claims may. `adds_only_digits` shows that a boundary is
+// alphanumeric if its prefix is.
 pub spec fn is_alphanumeric(word: [u8]) -> Bool {
   every byte in word { byte.is_letter() or byte.is_digit() }
 }

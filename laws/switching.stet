@@ -13,7 +13,7 @@ spec fn Request.any_of(self) -> [List<u8>] {
   match self {
     :line => [['\r', '\n'], ['\n']]
     :count(_) => []
-    :until(any_of) => any_of.all()
+    :until(set) => set.any_of()
   }
 }
 
@@ -75,7 +75,7 @@ fn Request.tell(self, edit reader: Reader) {
   match self {
     :line => reader.expect_line()
     :count(count) => reader.expect_count(count)
-    :until(any_of) => reader.expect_until(any_of)
+    :until(set) => reader.expect_until(set)
   }
 }
 

@@ -27,9 +27,12 @@ spec fn is_key_of(key: [Text], patterns: [Pattern]) -> Bool {
   }
 }
 
-pub spec fn Delimiters.all(self) -> [List<u8>] {
+pub spec fn Delimiters.any_of(self) -> [List<u8>] {
   @longest_first.value.map(pattern => pattern.bytes)
 }
+
+// An older name for `any_of`, which users' claims may still have.
+pub spec fn Delimiters.all(self) -> [List<u8>] { @any_of() }
 
 // There are no repeats, and ties are in the order of their bytes, so a set has only one such list.
 spec fn is_longest_first(patterns: [Pattern]) -> Bool {
@@ -54,12 +57,12 @@ pub fn Delimiters.new(delimiters: [[u8]]) -> Delimiters fails EmptyDelimiter {
   claim fails == delimiters.any(bytes => bytes.is_empty())
   claim if succeeds {
     every given in delimiters {
-      any kept in result.all() { kept == given }
+      any kept in result.any_of() { kept == given }
     }
   }
 
   claim if succeeds {
-    every kept in result.all() {
+    every kept in result.any_of() {
       any given in delimiters { kept == given }
     }
   }
@@ -80,7 +83,7 @@ pub fn Delimiters.new(delimiters: [[u8]]) -> Delimiters fails EmptyDelimiter {
 pub type DelimiterSearch { set: Delimiters, candidates: List<Candidate> }
   claim @candidates.size == @set.longest_first.size
 
-pub spec fn DelimiterSearch.all(self) -> [List<u8>] { @set.all() }
+pub spec fn DelimiterSearch.any_of(self) -> [List<u8>] { @set.any_of() }
 
 pub spec fn DelimiterSearch.is_sound(self, unread: [u8], is_final: Bool) -> Bool {
   every index, pattern in @set.longest_first.value {
@@ -114,18 +117,19 @@ pub fn DelimiterSearch.new(delimiters: Delimiters) -> DelimiterSearch {
 
 // Copies of one `Delimiters` share their key, so for those this doesn't compare any bytes.
 pub fn DelimiterSearch.is_for(self, delimiters: Delimiters) -> Bool {
-  claim result == (@all() == delimiters.all())
-  claim result == has_same_members(@all(), delimiters.all())
+  claim result == (@any_of() == delimiters.any_of())
+  claim result == has_same_members(@any_of(), delimiters.any_of())
 
-  proof if has_same_members(@all(), delimiters.all()) {
-    same_members_sorted(@all(), delimiters.all(), (a, b) => comes_before(a, b))
+  proof if has_same_members(@any_of(), delimiters.any_of()) {
+    same_members_sorted(@any_of(), delimiters.any_of(), (a, b) => comes_before(a, b))
   }
 
   @set.key == delimiters.key
 }
 
-// Takes on a set that equals its own, so that `is_for` needn't compare their bytes again.
-pub fn DelimiterSearch.share_tables(edit self, delimiters: Delimiters) {
+// Takes on the key of an equal set, so that `is_for` needn't compare their bytes again. The tables
+// come with it, so that the search doesn't keep a second copy of them.
+pub fn DelimiterSearch.share_key(edit self, delimiters: Delimiters) {
   proved require @is_for(delimiters)
   claim identical(self, old self)
 
@@ -135,8 +139,8 @@ pub fn DelimiterSearch.share_tables(edit self, delimiters: Delimiters) {
 // `is_final` says that no more bytes will follow `unread`.
 pub fn DelimiterSearch.find(edit self, unread: [u8], is_final: Bool, max_size: Size) -> Stop {
   proved require @is_sound(unread, is_final)
-  claim @is_sound(unread, is_final) and @all() == (old self).all()
-  claim result.is_right_up_to(max_size, @all(), unread, is_final)
+  claim @is_sound(unread, is_final) and @any_of() == (old self).any_of()
+  claim result.is_right_up_to(max_size, @any_of(), unread, is_final)
   claim @has_kept_up(old self, 0)
   claim @is_ahead_at_most(min(max_size + 1, 2 * result.body + first_horizon), old self)
 
@@ -161,13 +165,13 @@ pub fn DelimiterSearch.find(edit self, unread: [u8], is_final: Bool, max_size: S
 // The result is only final if its body is short of the horizon, or is all of `unread`.
 fn DelimiterSearch.find_before(edit self, horizon: Size, unread: [u8], is_final: Bool) -> Stop {
   proved require @is_sound(unread, is_final) and horizon <= unread.size
-  claim @is_sound(unread, is_final) and @all() == (old self).all()
+  claim @is_sound(unread, is_final) and @any_of() == (old self).any_of()
   claim if result.body < horizon or result.body == unread.size {
-    result.is_right(@all(), unread, is_final)
+    result.is_right(@any_of(), unread, is_final)
   }
 
   // The body ends at the earliest candidate.
-  claim is_body(@all(), unread, result.body, is_final)
+  claim is_body(@any_of(), unread, result.body, is_final)
   claim every candidate in @candidates { result.body <= candidate.at }
   claim result.body == unread.size or any candidate in @candidates { result.body == candidate.at }
   claim @has_kept_up(old self, 0) and @is_ahead_at_most(horizon, old self)
@@ -215,7 +219,7 @@ pub fn DelimiterSearch.release(
   is_final: ProofOnly<Bool>,
 ) {
   proved require @is_sound(unread, is_final) and size <= unread.size <= Size.largest()
-  claim @is_sound(unread[size..], is_final) and @all() == (old self).all()
+  claim @is_sound(unread[size..], is_final) and @any_of() == (old self).any_of()
   claim @has_kept_up(old self, size) and @is_ahead_at_most(0, old self)
 
   for index, pattern in @set.longest_first.value {

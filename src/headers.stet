@@ -1,7 +1,7 @@
 // The form of a part's headers.
 
 import ./boundary { blanks }
-import ./multipart_rules { header_block, header_lines, is_safe_header }
+import ./multipart_rules { header_block, is_safe_header }
 
 // Nothing is decoded, so a value may be any bytes but CR and LF.
 pub data Header { name: Text, value: List<u8> }

@@ -6,24 +6,27 @@
 import ./boundary { Boundary, Verdict }
 import ./multipart_rules { end_of_headers, is_content, longest_line, may_become, verdict_at }
 
-// Returns how many bytes are certain to be preamble or body, and what comes after them. That's
-// `:undecided` if nothing does.
+// The first `size` unread bytes are certain to be preamble or body, and `next` is what comes after
+// them. That's `:undecided` if nothing does.
+pub data ContentEnd { size: Size, next: Verdict }
+
 pub fn find_content_end(
   boundary: Boundary,
   unread: [u8],
   is_first: Bool,
   is_final: Bool,
-) -> (Size, Verdict) {
-  claim result.0 <= unread.size and result.1 is not :content
-  claim if result.1 is :line(size, _) { 0 < size <= unread.size - result.0 }
-  claim if result.1 is :undecided {
-    unread.size - result.0 < if is_final { 1 } else { longest_line }
+) -> ContentEnd {
+  claim result.size <= unread.size and result.next is not :content
+  claim if result.next is :line(size, _) { 0 < size <= unread.size - result.size }
+  claim if result.next is :undecided {
+    unread.size - result.size < if is_final { 1 } else { longest_line }
   }
 
   claim every input: [u8] {
     if may_become(unread, is_final, input) {
-      is_content(boundary, input, result.0, is_first)
-        and (result.1 is :undecided or result.1 == verdict_at(boundary, input, result.0, is_first))
+      is_content(boundary, input, result.size, is_first)
+        and (result.next is :undecided
+          or result.next == verdict_at(boundary, input, result.size, is_first))
     }
   }
 
@@ -35,11 +38,11 @@ pub fn find_content_end(
     }
 
     verdict = judge_at(boundary, unread, at, is_first, is_final)
-    if verdict is not :content { return (at, verdict) }
+    if verdict is not :content { return ContentEnd { size: at, next: verdict } }
     at += 1 + unread[at + 1..].find_or_end('\r')
   }
 
-  (unread.size, :undecided)
+  ContentEnd { size: unread.size, next: :undecided }
 }
 
 pub type HeadersEnd = complete(Size) | undecided | too_long | too_much_padding

@@ -1,12 +1,12 @@
-fn content_end(unread: Str, is_final: Bool = false) -> (Size, Verdict) {
+fn content_end(unread: Str, is_final: Bool = false) -> ContentEnd {
   find_content_end(Boundary("B"), unread, is_first: true, is_final)
 }
 
-expect content_end("") == (0, :undecided)
-expect content_end("--B\r\n") == (0, :line(5, false))
-expect content_end("a--B\r\n--B\r\n--B\r\n") == (4, :line(7, false))
-expect content_end("\r\r\n--Bx\r\n--B\r\r\n-") == (13, :undecided)
-expect content_end("a\r\n-", is_final: true) == (4, :undecided)
+expect content_end("") == ContentEnd { size: 0, next: :undecided }
+expect content_end("--B\r\n") == ContentEnd { size: 0, next: :line(5, false) }
+expect content_end("a--B\r\n--B\r\n--B\r\n") == ContentEnd { size: 4, next: :line(7, false) }
+expect content_end("\r\r\n--Bx\r\n--B\r\r\n-") == ContentEnd { size: 13, next: :undecided }
+expect content_end("a\r\n-", is_final: true) == ContentEnd { size: 4, next: :undecided }
 
 fn headers_end(unread: Str, max_size: Size, is_final: Bool = false) -> HeadersEnd {
   var search = HeaderSearch()

@@ -9,11 +9,11 @@ import ./stop { Stop }
 pub type Search = line(LineSearch) | count(Countdown) | until(DelimiterSearch)
 
 // The delimiters that can end the section.
-pub spec fn Search.delimiters(self) -> [List<u8>] {
+pub spec fn Search.any_of(self) -> [List<u8>] {
   match self {
     :line(_) => line_endings()
     :count(_) => []
-    :until(search) => search.all()
+    :until(search) => search.any_of()
   }
 }
 
@@ -53,12 +53,12 @@ pub spec fn Search.is_ahead_at_most(self, distance: Int, earlier: Search) -> Boo
 // longer than the result says, and its delimiter means nothing.
 pub fn Search.find(edit self, unread: [u8], is_final: Bool, max_size: Size) -> Stop {
   proved require @is_sound(unread, is_final)
-  claim @is_sound(unread, is_final) and @delimiters() == (old self).delimiters()
+  claim @is_sound(unread, is_final) and @any_of() == (old self).any_of()
   claim @countdown() == (old self).countdown()
   claim if old self is :count(countdown) {
     result == countdown.find(unread)
   } else {
-    result.is_right_up_to(max_size, @delimiters(), unread, is_final)
+    result.is_right_up_to(max_size, @any_of(), unread, is_final)
   }
 
   claim @has_kept_up(old self, 0)
@@ -80,7 +80,7 @@ pub fn Search.release(
 ) {
   proved require @is_sound(unread, is_final) and size <= unread.size <= Size.largest()
   proved require if @countdown() is some(countdown) { size <= countdown.left }
-  claim @is_sound(unread[size..], is_final) and @delimiters() == (old self).delimiters()
+  claim @is_sound(unread[size..], is_final) and @any_of() == (old self).any_of()
   claim @has_kept_up(old self, size) and @is_ahead_at_most(0, old self)
 
   match edit self {

@@ -1,7 +1,8 @@
-// Programs that give no prefix may be written like these, so these have to go on compiling.
+// Users' programs may be written like these, so these have to go on compiling.
 
 import delimited {
-  Joined, Multipart, Part, UnwritableHeader, choose_boundary, join, write_multipart,
+  Delimiters, Joined, Multipart, Part, Reader, UnwritableHeader, choose_boundary, is_alphanumeric,
+  join, write_multipart,
 }
 import ./outcome { header }
 
@@ -22,4 +23,12 @@ test "whatever write_multipart fails with has a header's name" {
   parts = [Part { headers: [header("A:", "1")], body: "" }]
   name = write_multipart(parts).boundary catch refusal { refusal.name }
   expect name == "A:"
+}
+
+test "claims can use the terms that the package itself no longer needs" {
+  set = Delimiters(delimiters: ["--"])
+  var reader = Reader()
+  reader.expect_until(any_of: set)
+  claim reader.any_of() == set.all()
+  claim is_alphanumeric(choose_boundary(["a Boundary"]))
 }
