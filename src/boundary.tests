@@ -1,10 +1,10 @@
+import /tests/samples { bad_boundaries }
+
 test "a boundary is 1 to 70 printable characters, the last not a space" {
   expect Boundary(each("B", "a b", " ~", "a".repeat(70))) succeeds
 }
 
-test "any other boundary is refused" {
-  expect Boundary(each("", "a ", "a\n", "a\tb", "\u{7f}", "é", "a".repeat(71))) fails BadBoundary {}
-}
+test "any other boundary is refused" { expect Boundary(each(bad_boundaries)) fails BadBoundary {} }
 
 fn so_far(text: Str) -> Verdict { Boundary("B").judge(text, is_first: false, is_final: false) }
 

@@ -1,4 +1,4 @@
-fn header(name: Str, value: [u8]) -> Header { Header { name, value } }
+import /tests/samples { header }
 
 test "headers end at an empty line, or where the part does" {
   expect parse_headers(each("", "\r\n")) == some([])

@@ -4,7 +4,7 @@ import delimited {
   Delimiters, Joined, Multipart, Part, Reader, UnwritableHeader, choose_boundary, is_alphanumeric,
   join, write_multipart,
 }
-import ./outcome { header }
+import ./samples { header }
 
 data Writers {
   choose: fn([[u8]]) -> Text,

@@ -1,5 +1,5 @@
-// Compares the multipart reader with a plain version that's written from the ticket. That sees the
-// whole input at once, and shares no code with the reader.
+// Compares the multipart reader with a plain version of the format that README.md and NOTES.md
+// give. That sees the whole input at once, and shares no code with the reader.
 
 import delimited { Header, MessageNotEnded, MultipartReader }
 import random { Rng }

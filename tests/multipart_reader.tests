@@ -1,5 +1,6 @@
 import delimited { BadBoundary, BadMultipart, MessageNotEnded, MultipartReader }
-import ./outcome { Outcome, ReadPart, header, read }
+import ./outcome { Outcome, ReadPart, read }
+import ./samples { bad_boundaries, header }
 
 // The outcome has to be the same whole, cut in two anywhere, and a byte at a time.
 fn outcome_of(input: [u8], is_final: Bool = false, limit: Size = 16_384) -> Outcome {
@@ -153,7 +154,7 @@ test "a boundary line may have 64 spaces, and fails at once on a 65th" {
 
 test "the boundary is checked" {
   expect MultipartReader(each("a b", "a".repeat(70))) succeeds
-  expect MultipartReader(each("", "a ", "a\n", "a".repeat(71))) fails BadBoundary {}
+  expect MultipartReader(each(bad_boundaries)) fails BadBoundary {}
 }
 
 test "a reader goes on to another message, once it has returned the closing line" {

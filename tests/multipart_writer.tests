@@ -3,7 +3,8 @@ import delimited {
   OutOfOrder, Part, Prefix, UnwritableHeader, write_multipart,
 }
 import system
-import ./outcome { Outcome, ReadPart, header, read }
+import ./outcome { Outcome, ReadPart, read }
+import ./samples { bad_boundaries, bad_prefixes, header }
 
 test "the chosen boundary is in no header or body" {
   message = write_multipart([
@@ -49,7 +50,7 @@ test "with no parts, a prefix is its own boundary" {
 fn write_with(word: Str, parts: [Part]) -> Multipart { write_multipart(parts, Prefix(word)) }
 
 test "a bad prefix is refused, even with no parts, and ahead of a bad header" {
-  word = each("", "x".repeat(41), "a b", "a=b", "a\n", "é")
+  word = each(bad_prefixes)
   expect write_with(word, []) fails BadPrefix {}
   expect write_with(word, [Part { headers: [header("A:", "1")], body: "" }]) fails BadPrefix {}
 }
@@ -108,7 +109,7 @@ test "the longest boundary is noticed across pieces of any size" {
 }
 
 test "the writer checks its boundary" {
-  expect MultipartWriter(each("", "a ", "a\n", "a".repeat(71))) fails BadBoundary {}
+  expect MultipartWriter(each(bad_boundaries)) fails BadBoundary {}
 }
 
 test "each refusal says what's wrong" {
@@ -119,22 +120,22 @@ test "each refusal says what's wrong" {
 }
 
 // Parts are built from these, so that they often hold a boundary line, or a piece of one.
-table Scrap | text: Str {
-  dash      | "-"
-  dashes    | "--"
-  letter    | "B"
-  stem      | "Boundary"
-  zero      | "Boundary0"
-  colon     | ":"
-  space     | " "
-  lone_cr   | "\r"
-  line_end  | "\r\n"
+table MessageScrap | text: Str {
+  dash             | "-"
+  dashes           | "--"
+  letter           | "B"
+  stem             | "Boundary"
+  zero             | "Boundary0"
+  colon            | ":"
+  space            | " "
+  lone_cr          | "\r"
+  line_end         | "\r\n"
 }
 
-fn text_of(scraps: [Scrap]) -> Text { scraps.map(scrap => scrap.text).join("") }
+fn text_of(scraps: [MessageScrap]) -> Text { scraps.map(scrap => scrap.text).join("") }
 
 // The header is always one that can be written.
-fn header_of(scraps: [Scrap]) -> Header {
+fn header_of(scraps: [MessageScrap]) -> Header {
   value = text_of(scraps.filter(scrap => scrap is not :lone_cr | :line_end))
   name = text_of(scraps.filter(scrap => scrap is :dash | :dashes | :letter | :stem | :zero))
   header(if name.is_empty() { "A" } else { name }, value.trim())
@@ -146,7 +147,7 @@ fn expect_read_back(bytes: [u8], boundary: Str, parts: [Part], chunk_size: u8) {
     == Outcome { parts: parts.map(part => ReadPart { headers: part.headers, body: part.body }) }
 }
 
-data Draft { headers: List<List<Scrap>>, body: List<Scrap> }
+data Draft { headers: List<List<MessageScrap>>, body: List<MessageScrap> }
 
 test "written parts are read back as they were" (drafts: List<Draft>, chunk_size: u8) {
   parts = drafts.map(draft => Part {
@@ -176,7 +177,7 @@ test "any bytes that are accepted are read back as they were" (part: Part, chunk
   expect_read_back(message.bytes, message.boundary, [part], chunk_size)
 }
 
-type Step = start_part(List<List<Scrap>>) | write_body(List<Scrap>) | close
+type Step = start_part(List<List<MessageScrap>>) | write_body(List<MessageScrap>) | close
 
 fn plain_part(part: Part) -> List<u8> {
   lines = part.headers.flat_map(header => concat([header.name, ": ", header.value, "\r\n"]))

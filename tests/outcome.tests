@@ -13,8 +13,6 @@ pub data Outcome {
   unread: List<u8> = [],
 }
 
-pub fn header(name: Str, value: [u8]) -> Header { Header { name, value } }
-
 // Takes out what's ready after each chunk. It checks the events' order, that they and what's unread
 // add up to the input, and that the ending repeats.
 pub fn read(take reader: MultipartReader, chunks: [[u8]], is_final: Bool) -> Outcome {

@@ -1,4 +1,5 @@
 import delimited { BadPrefix, Delimiters, Joined, Prefix, Reader, choose_boundary, join }
+import ./samples { bad_prefixes }
 
 expect choose_boundary([]) == "Boundary"
 expect choose_boundary(["plain", ""]) == "Boundary"
@@ -21,27 +22,27 @@ fn read_back(bytes: [u8], delimiter: [u8], chunk_size: Int) -> List<List<u8>> {
 }
 
 // Parts are built from these, so that they often hold a boundary, or end with the start of one.
-table Scrap | bytes: Str {
-  letter    | "B"
-  front     | "Bound"
-  back      | "ary"
-  stem      | "Boundary"
-  zero      | "0"
-  one       | "1"
-  dashes    | "\r\n--"
-  all_ten   | "Boundary0Boundary1Boundary2Boundary3Boundary4Boundary5Boundary6Boundary7Boundary8Boundary9"
+table BoundaryScrap | bytes: Str {
+  letter            | "B"
+  front             | "Bound"
+  back              | "ary"
+  stem              | "Boundary"
+  zero              | "0"
+  one               | "1"
+  dashes            | "\r\n--"
+  all_ten           | "Boundary0Boundary1Boundary2Boundary3Boundary4Boundary5Boundary6Boundary7Boundary8Boundary9"
 }
 
-fn part_of(scraps: [Scrap]) -> List<u8> { concat(scraps.map(scrap => scrap.bytes.bytes)) }
+fn part_of(scraps: [BoundaryScrap]) -> List<u8> { concat(scraps.map(scrap => scrap.bytes.bytes)) }
 
-test "joined parts are read back as they were" (scraps: List<List<Scrap>>, chunk_size: u8) {
+test "joined parts are read back as they were" (scraps: List<List<BoundaryScrap>>, chunk_size: u8) {
   parts = scraps.map(part_of)
   joined = join(parts.map(part => part[..]))
   expect parts.all(part => not part.contains(joined.boundary))
   expect read_back(joined.bytes, joined.boundary, Int(chunk_size) + 1) == parts
 }
 
-test "a boundary is safe with MIME's dashes before it" (scraps: List<List<Scrap>>) {
+test "a boundary is safe with MIME's dashes before it" (scraps: List<List<BoundaryScrap>>) {
   parts = scraps.map(part_of)
   delimiter = concat(["\r\n--", choose_boundary(parts.map(part => part[..]))])
   expect read_back(parts.flat_map(part => part + delimiter), delimiter, 7) == parts
@@ -74,7 +75,7 @@ test "with no parts, a prefix is its own boundary" {
 }
 
 test "a bad prefix is refused, even with no parts" {
-  word = each("", "x".repeat(41), "a b", "a=b", "a\n", "é")
+  word = each(bad_prefixes)
   chosen = choose_boundary([], Prefix(word)) catch BadPrefix(_) { "refused" }
   joined = join([], Prefix(word)).boundary catch BadPrefix(_) { "refused" }
   expect chosen == "refused" and joined == "refused"
@@ -115,7 +116,7 @@ test "a part may end with the start of a prefix, if that makes no early match" {
   expect choose_boundary(["a"], Prefix("aba")) == "aba"
 }
 
-test "parts are read back as they were, whatever the prefix" (scraps: List<List<Scrap>>) {
+test "parts are read back as they were, whatever the prefix" (scraps: List<List<BoundaryScrap>>) {
   parts = scraps.map(part_of)
   joined = join(parts.map(part => part[..]), Prefix(each("----", "BB", "0", "101")))
   expect read_back(joined.bytes, joined.boundary, 7) == parts

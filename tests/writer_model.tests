@@ -48,9 +48,9 @@ test "a boundary is safe after every start of its prefix at once" {
 }
 
 // Parts are built from these, so that they often hold the prefix, or end with the start of it.
-type Scrap = whole | front(u8) | digit(u8) | all_ten
+type PrefixScrap = whole | front(u8) | digit(u8) | all_ten
 
-fn Scrap.text_for(self, prefix: Str) -> Text {
+fn PrefixScrap.text_for(self, prefix: Str) -> Text {
   match self {
     :whole => prefix
     :front(size) => prefix[..Int(size) % prefix.size]
@@ -59,7 +59,9 @@ fn Scrap.text_for(self, prefix: Str) -> Text {
   }
 }
 
-test "random parts get the plain version's boundary, if it's safe" (scraps: List<List<Scrap>>) {
+test "random parts get the plain version's boundary, if it's safe" (
+  scraps: List<List<PrefixScrap>>,
+) {
   prefix = each("Boundary", "----", "0", "1", "010", "a0aa0a")
   parts = scraps.map(part => part.map(scrap => scrap.text_for(prefix)).join(""))
   expect_plain_choice(parts, prefix)
