@@ -1,9 +1,9 @@
 import delimited {
-  BadBoundary, BadPrefix, BoundaryInPart, Header, Multipart, MultipartReader, MultipartWriter,
-  OutOfOrder, Part, Prefix, UnwritableHeader, write_multipart,
+  BadBoundary, BadPrefix, BoundaryInPart, Multipart, MultipartWriter, OutOfOrder, Part, Prefix,
+  UnwritableHeader, write_multipart,
 }
-import system
-import ./outcome { Outcome, ReadPart, read }
+import ./message_scraps { MessageScrap, header_of, text_of }
+import ./outcome { expect_read_back }
 import ./samples { bad_boundaries, bad_prefixes, header }
 
 test "the chosen boundary is in no header or body" {
@@ -119,34 +119,6 @@ test "each refusal says what's wrong" {
   expect "{refusal}" == `the header "A:" wouldn't read back the same`
 }
 
-// Parts are built from these, so that they often hold a boundary line, or a piece of one.
-table MessageScrap | text: Str {
-  dash             | "-"
-  dashes           | "--"
-  letter           | "B"
-  stem             | "Boundary"
-  zero             | "Boundary0"
-  colon            | ":"
-  space            | " "
-  lone_cr          | "\r"
-  line_end         | "\r\n"
-}
-
-fn text_of(scraps: [MessageScrap]) -> Text { scraps.map(scrap => scrap.text).join("") }
-
-// The header is always one that can be written.
-fn header_of(scraps: [MessageScrap]) -> Header {
-  value = text_of(scraps.filter(scrap => scrap is not :lone_cr | :line_end))
-  name = text_of(scraps.filter(scrap => scrap is :dash | :dashes | :letter | :stem | :zero))
-  header(if name.is_empty() { "A" } else { name }, value.trim())
-}
-
-fn expect_read_back(bytes: [u8], boundary: Str, parts: [Part], chunk_size: u8) {
-  reader = MultipartReader(boundary, system.no_limit)
-  expect read(reader, bytes.chunks(Int(chunk_size) + 1).list(), is_final: false)
-    == Outcome { parts: parts.map(part => ReadPart { headers: part.headers, body: part.body }) }
-}
-
 data Draft { headers: List<List<MessageScrap>>, body: List<MessageScrap> }
 
 test "written parts are read back as they were" (drafts: List<Draft>, chunk_size: u8) {
@@ -175,60 +147,4 @@ test "written parts are read back as they were" (drafts: List<Draft>, chunk_size
 test "any bytes that are accepted are read back as they were" (part: Part, chunk_size: u8) {
   message = write_multipart([part]) catch UnwritableHeader(_) { return }
   expect_read_back(message.bytes, message.boundary, [part], chunk_size)
-}
-
-type Step = start_part(List<List<MessageScrap>>) | write_body(List<MessageScrap>) | close
-
-fn plain_part(part: Part) -> List<u8> {
-  lines = part.headers.flat_map(header => concat([header.name, ": ", header.value, "\r\n"]))
-  concat([lines, "\r\n", part.body])
-}
-
-// The plain version keeps every part whole, and looks through all of it after each step.
-test "writing in pieces refuses what a plain version does, and reads back" (
-  steps: List<Step>,
-  chunk_size: u8,
-) {
-  boundary = each("B", "-", "-B", "Boundary0", " B", "B: B")
-  var writer = MultipartWriter(boundary), written = List<u8>()
-  var parts = List<Part>(), is_closed = false
-  for step in steps + [:close] {
-    var wanted = copy parts, is_in_order = not is_closed
-    match step {
-      :start_part(headers) => wanted.push(Part { headers: headers.map(header_of), body: [] })
-      :write_body(scraps) => if edit wanted.last() is some(part) {
-        part.body.extend(text_of(scraps))
-      } else {
-        is_in_order = false
-      }
-      :close => {}
-    }
-
-    is_safe = wanted.all(part => not plain_part(part).contains("--{boundary}"))
-    written += take_step(edit writer, step) catch refusal {
-      expect if is_in_order {
-        not is_safe and refusal is BoundaryInPart(_)
-      } else {
-        refusal is OutOfOrder(_)
-      }
-
-      continue
-    }
-
-    expect is_in_order and is_safe
-    parts = wanted
-    is_closed = step is :close
-  }
-
-  lines = parts.flat_map(part => concat(["--{boundary}\r\n", plain_part(part), "\r\n"]))
-  expect written == concat([lines, "--{boundary}--\r\n"])
-  expect_read_back(written, boundary, parts, chunk_size)
-}
-
-fn take_step(edit writer: MultipartWriter, step: Step) -> List<u8> {
-  match step {
-    :start_part(headers) => writer.start_part(headers.map(header_of))
-    :write_body(scraps) => writer.write_body(text_of(scraps))
-    :close => writer.close()
-  }
 }

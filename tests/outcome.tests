@@ -1,6 +1,7 @@
 // Gathers what a multipart reader returns, in a form that doesn't show how the input was chunked.
 
-import delimited { BadMultipart, Header, MultipartReader }
+import delimited { BadMultipart, Header, MultipartReader, Part }
+import system
 
 pub data ReadPart { headers: List<Header> = [], body: List<u8> = [], is_ended: Bool = true }
 
@@ -68,4 +69,11 @@ fn Outcome.take_events(edit self, edit reader: MultipartReader, edit returned: L
       :needs_input => return :needs_input
     }
   }
+}
+
+// Expects a whole message to be read as just these parts.
+pub fn expect_read_back(bytes: [u8], boundary: Str, parts: [Part], chunk_size: u8) {
+  reader = MultipartReader(boundary, system.no_limit)
+  expect read(reader, bytes.chunks(Int(chunk_size) + 1).list(), is_final: false)
+    == Outcome { parts: parts.map(part => ReadPart { headers: part.headers, body: part.body }) }
 }
