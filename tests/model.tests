@@ -179,44 +179,6 @@ test "every pair of short delimiters splits every short input as the plain versi
   }
 }
 
-// The laws' caller only pushes when it's asked to, and never leaves a section unfinished.
-test "a caller who pushes ahead, or abandons a section, gets the plain version's bytes" (
-  seed: Int,
-) {
-  var rng = random.new(seed)
-  input = random_word(edit rng, 100) + random_word(edit rng, 500) + random_word(edit rng, 100)
-  chunk_sizes: List<Size> = List.filled_by(100, _ => rng.below(20))
-  var stream = Stream { reader: Reader(), input, fed: 0, chunk_sizes }, position = 0
-  for _ in 0..30 {
-    request = random_request(edit rng, input)
-    stream.reader.expect_request(request)
-    expected = plain_section(input[position..], request)
-    var section = Section { body: [], delimiter: none }
-    while section.delimiter is none and rng.chance(0.9) {
-      if rng.chance(0.5) and not stream.reader.is_finished { stream.feed() }
-      if rng.chance(0.5) {
-        match stream.reader.next_piece() {
-          :bytes(bytes) => section.body.extend(bytes)
-          :end(delimiter) => section.delimiter = delimiter
-          :needs_input | :input_ended => {}
-        }
-      } else {
-        whole = stream.reader.next_whole(rng.below(30)) catch TooLong(_) { continue }
-        match whole {
-          :section(body, delimiter) => section = Section { body: section.body + body, delimiter }
-          :cut_off(body) => section.body.extend(body)
-          :needs_input | :input_ended => {}
-        }
-      }
-    }
-
-    expect expected.body.starts_with(section.body)
-    if section.delimiter is not none { expect section == expected }
-    position += section.body.size + (section.delimiter?.size else 0)
-    expect stream.reader.unread() == input[position..stream.fed]
-  }
-}
-
 // What's certain of the section that `seen` starts with, when more input may still come.
 fn plain_section_so_far(seen: [u8], request: Request) -> Section {
   section = plain_section(seen, request)
@@ -240,6 +202,13 @@ type PlainReader {
 
 fn PlainReader.section(self) -> Section {
   if @is_finished { plain_section(@seen, @request) } else { plain_section_so_far(@seen, @request) }
+}
+
+// What counts as certain so far is also true of the whole input, which goes on with `rest`.
+fn PlainReader.is_right_given(self, rest: [u8]) -> Bool {
+  certain = @section()
+  actual = plain_section(@seen + rest, @request)
+  if certain.delimiter is none { actual.body.starts_with(certain.body) } else { actual == certain }
 }
 
 fn PlainReader.start_section(edit self, at: Size) {
@@ -277,35 +246,53 @@ fn PlainReader.next_whole(edit self, max_size: Size) -> Whole? {
   :cut_off(rest)
 }
 
+// Makes random calls on a reader and on the plain version. The laws' caller only pushes when it's
+// asked to, and never leaves a section unfinished, but this one pushes ahead and abandons sections.
+// Its limits are below `limit_bound`, or else it gives none.
+fn expect_same_answers(edit rng: Rng, take stream: Stream, calls: Size, limit_bound: Size) {
+  input = copy stream.input
+  var plain = PlainReader {}
+  for _ in 0..calls {
+    match rng.below(10) {
+      0 => {
+        // Half of these name the same kind of section again.
+        if rng.chance(0.5) { plain.request = random_request(edit rng, input) }
+        plain.start_section(plain.taken)
+        stream.reader.expect_request(plain.request)
+      }
+      1..=3 => if not plain.is_finished {
+        fed = stream.fed
+        expect plain.is_right_given(input[fed..])
+        stream.feed()
+        plain.seen.extend(input[fed..stream.fed])
+        plain.is_finished = fed == input.size
+      }
+      4..=5 => expect stream.reader.next_piece() == plain.next_piece()
+      else => {
+        max_size = if rng.chance(0.1) { system.no_limit } else { rng.below(limit_bound) }
+        whole: Whole? = some(stream.reader.next_whole(max_size)) catch TooLong(_) { none }
+        expect whole == plain.next_whole(max_size)
+      }
+    }
+
+    expect stream.reader.unread() == plain.seen[plain.taken..]
+  }
+}
+
 test "any calls, in any order and with any limits, return what the plain version's do" (seed: Int) {
   var rng = random.new(seed)
   for _ in 0..10 {
     input = List.filled_by(10, _ => random_word(edit rng, 10)).join([])
     chunk_sizes: List<Size> = List.filled_by(50, _ => rng.below(12))
-    var stream = Stream { reader: Reader(), input, fed: 0, chunk_sizes }, plain = PlainReader {}
-    for _ in 0..100 {
-      match rng.below(10) {
-        0 => {
-          // Half of these name the same kind of section again.
-          if rng.chance(0.5) { plain.request = random_request(edit rng, input) }
-          plain.start_section(plain.taken)
-          stream.reader.expect_request(plain.request)
-        }
-        1..=3 => if not plain.is_finished {
-          fed = stream.fed
-          stream.feed()
-          plain.seen.extend(input[fed..stream.fed])
-          plain.is_finished = fed == input.size
-        }
-        4..=5 => expect stream.reader.next_piece() == plain.next_piece()
-        else => {
-          max_size = if rng.chance(0.1) { system.no_limit } else { rng.below(16) }
-          whole: Whole? = some(stream.reader.next_whole(max_size)) catch TooLong(_) { none }
-          expect whole == plain.next_whole(max_size)
-        }
-      }
-
-      expect stream.reader.unread() == plain.seen[plain.taken..]
-    }
+    stream = Stream { reader: Reader(), input, fed: 0, chunk_sizes }
+    expect_same_answers(edit rng, stream, calls: 100, limit_bound: 16)
   }
+}
+
+test "any calls on an input with long runs return what the plain version's do" (seed: Int) {
+  var rng = random.new(seed)
+  input = random_word(edit rng, 100) + random_word(edit rng, 500) + random_word(edit rng, 100)
+  chunk_sizes: List<Size> = List.filled_by(100, _ => rng.below(20))
+  stream = Stream { reader: Reader(), input, fed: 0, chunk_sizes }
+  expect_same_answers(edit rng, stream, calls: 600, limit_bound: 30)
 }
