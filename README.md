@@ -293,7 +293,7 @@ A `push` after `finish()`, and a count or `max_size` that isn't a `Size`, are ch
 - That searched bytes aren't read again. A test plants a delimiter among them, and expects it to go unnoticed.
 - That time is linear, and that real memory stays small. test/large.stet stops and names a hostile input that takes 20 seconds, or a stream of 512 MB that takes 2 MB of memory.
 - That a small piece, and a reader that has gone on to small chunks, don't keep the room that a large chunk needed.
-- That switching after each field or each refusal in a large chunk stays fast, as do naming the same `Delimiters` again and the writer. test/builds.sh also times naming it again in JavaScript and Wasm builds.
+- That switching after each field or each refusal in a large chunk stays fast, as do naming the same `Delimiters` again and the writer. test/naming_in_js_and_wasm.sh also times naming it again in JavaScript and Wasm builds.
 - Which digits a boundary gets. That's compared with a plain version, wherever the plain version's boundary wouldn't match across the end of a part.
 - That a boundary is short, and that one with no prefix given is still safe with MIME's `\r\n--` before it.
 - That a multipart message which was written reads back the same, and that `write_multipart`'s boundary is one that a reader accepts.

@@ -1,5 +1,5 @@
 // Names the same delimiters before each section, which mustn't cost their length each time. A build
-// decides how two sets are compared, so test/builds.sh runs this as JavaScript and Wasm too.
+// decides how two sets are compared, so test/naming_in_js_and_wasm.sh runs this in two more.
 
 import delimited { Delimiters, Reader }
 import random { Rng }
